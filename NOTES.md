@@ -1,0 +1,17 @@
+# Notes
+
+## Open questions
+- **How long is the chain in a run?** SPEC.md doesn't say what a copy that overlaps its source
+  means. Here it repeats the bytes that came before it, so all of it is one step from them. If each
+  repeat counted as a step, a run of zeros could hardly be packed at all.
+- **What does a limit of N count?** Here it's the copies between a byte and its literal. So 0 allows
+  no copies, 1 allows copies of literals, and 2 allows a copy of a copy.
+
+## Rules that must always hold
+1. A byte that's reported as recovered equals the original, and sits at its original position.
+2. A byte that's copied from an unknown byte is unknown too, however many copies lie between.
+3. Nothing else is given up: a byte is in a hole only if it depended on the loss.
+4. No chain of copies is longer than the limit that I chose.
+5. An undamaged file unpacks to exactly what I packed, and a damaged one never passes for whole.
+6. Nothing in a sector that I listed as lost is believed, however good it looks.
+7. My input is never overwritten, and nothing in it can crash the program.
