@@ -1,0 +1,55 @@
+// A packed file is a series of 512-byte frames, so that a frame never crosses a disk sector. Each
+// begins with a restart marker, which says all that's needed to resume decoding there:
+//
+//   4 bytes  CRC-32C of the frame's number in the file (8 bytes), and then the rest of the frame
+//   2 bytes  "F1", or "F." in the file's last frame
+//   4 bytes  the file's id, which is the same in all its frames
+//   6 bytes  the position in the original of the first byte that this frame stands for
+//
+// Numbers are little-endian. The other 496 bytes are the payload, which holds whole tokens.
+import crc
+
+must not panic
+
+pub const frame_size = 512
+const marker_size = 16
+pub const payload_size = frame_size - marker_size
+
+const middle_tag: u16 = 0x3146  // "F1"
+const last_tag: u16 = 0x2e46    // "F."
+
+pub type Position = Int where 0 <= it < 1 << 48
+
+pub data Marker { file_id: u32, position: Position, is_last: Bool }
+
+// Returns the frame that belongs at this number in the file.
+pub fn seal(number: Size, marker: Marker, payload: [u8]) -> [u8; frame_size] {
+  require payload.size == payload_size
+
+  var frame = [u8(0); frame_size]
+  frame.store_le16(4, if marker.is_last { last_tag } else { middle_tag })
+  frame.store_le32(6, marker.file_id)
+  frame.store_le32(10, u32(marker.position % (1 << 32)))
+  frame.store_le16(14, u16(marker.position / (1 << 32)))
+  frame[marker_size..].copy_from(payload)
+  frame.store_le32(0, checksum(number, frame[4..]))
+  frame
+}
+
+// Returns the marker and the payload, or none if the frame is cut short, damaged or out of place.
+pub fn open(number: Size, frame: [u8]) -> (Marker, [u8])? {
+  claim if result is some((_, payload)) { payload.size == payload_size }
+
+  if frame.size != frame_size { return none }
+  tag = frame.load_le16(4)
+  if tag != middle_tag and tag != last_tag { return none }
+  if frame.load_le32(0) != checksum(number, frame[4..]) { return none }
+
+  position = Int(frame.load_le32(10)) + Int(frame.load_le16(14)) * (1 << 32)
+  (Marker { file_id: frame.load_le32(6), position, is_last: tag == last_tag }, frame[marker_size..])
+}
+
+// It covers the frame's number, so that a sector that was written to the wrong place is damaged.
+fn checksum(number: Size, rest: [u8]) -> u32 {
+  crc.crc32c(crc.crc32c(0, u64(number).le_bytes()), rest)
+}
