@@ -1,0 +1,49 @@
+// A slow and plain reading of the format, for tests to compare with. It shares no code with the
+// program.
+
+// Where one byte of the original comes from.
+pub type Origin = literal(u8) | copy_of(Int)
+
+// Lists the origin of each byte that a payload stands for, given the position of its first.
+pub fn origins(payload: [u8], position: Int) -> List<Origin>? {
+  var found = List<Origin>(), at = 0
+  while at < payload.size and payload[at] != 0 {
+    var count = Int(payload[at]) / 16, length = Int(payload[at]) % 16 + 3
+    at += 1
+    if count == 15 {
+      count += Int(try payload.get(at))
+      at += 1
+    }
+
+    for _ in 0..count {
+      found.push(:literal(try payload.get(at)))
+      at += 1
+    }
+
+    if length == 3 { continue }
+    distance = Int(try payload.get(at)) + 256 * Int(try payload.get(at + 1))
+    at += 2
+    if length == 18 {
+      length += Int(try payload.get(at))
+      at += 1
+    }
+
+    source = position + found.size - distance
+    if distance == 0 or source < 0 { return none }
+    for i in 0..length { found.push(:copy_of(source + i % distance)) }
+  }
+
+  found
+}
+
+pub fn bytes_of(all: [Origin]) -> List<u8> {
+  var bytes = List<u8>()
+  for origin in all {
+    bytes.push(match origin {
+      :literal(byte) => byte
+      :copy_of(source) => bytes[source]
+    })
+  }
+
+  bytes
+}
