@@ -47,3 +47,13 @@ pub fn bytes_of(all: [Origin]) -> List<u8> {
 
   bytes
 }
+
+// Returns the most copies that lie between any byte and its literal.
+pub fn longest_chain(all: [Origin]) -> Int {
+  var depths = List<Int>()
+  for origin in all {
+    depths.push(if origin is :copy_of(source) { depths[source] + 1 } else { 0 })
+  }
+
+  depths.max() else 0
+}

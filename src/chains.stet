@@ -1,0 +1,48 @@
+// Keeps chains of copies within the limit. A byte's depth is the number of copies between it and
+// the literal that it began as, so a literal's is 0.
+import masks
+import ./tokens { BackReference }
+
+const lanes = 32
+
+// Bytes are handled a vector at a time, so a copy has to end this far before the input does.
+pub const margin = lanes
+
+// The depth of each byte of an input. Those that no copy has reached yet count as literals.
+pub type Chains { pub readonly limit: u8, pub readonly depths: List<u8> }
+
+pub fn Chains.new(size: Size, limit: u8) -> Chains {
+  Chains { limit, depths: List.filled(size, 0) }
+}
+
+pub inline fn Chains.may_copy(self, source: Size) -> Bool { @depths[source] < @limit }
+
+// Returns how many bytes from `source` on may be copied to `at`, up to `most`. It stops at the
+// first one that differs, or whose chain is already as long as the limit.
+pub inline fn Chains.allowed_length(self, input: [u8], source: Size, at: Size, most: Size) -> Size {
+  require input.size == @depths.size, source < at, at + most + margin <= input.size
+
+  var length: Size = 0
+  while length < most {
+    from = input[source + length..][..lanes]
+    to = input[at + length..][..lanes]
+    depths = @depths[source + length..][..lanes]
+    stops = masks.bitmask_x32(k => (from[k] != to[k]) | (depths[k] >= @limit))
+    if stops != 0 { return min(length + stops.trailing_zeros(), most) }
+    length += lanes
+  }
+
+  most
+}
+
+// Records a copy to `at`, which `allowed_length` has to have allowed.
+pub inline fn Chains.add_copy(edit self, at: Size, reference: BackReference) {
+  require reference.distance <= at, at + reference.length + margin <= @depths.size
+
+  source = at - reference.distance
+  direct = min(reference.length, reference.distance)
+  for i in 0..direct { @depths[at + i] = @depths[source + i] + 1 }
+
+  // The rest repeats the same source, so it's no deeper.
+  for i in direct..reference.length { @depths[at + i] = @depths[at + i - reference.distance] }
+}

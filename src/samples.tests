@@ -1,0 +1,22 @@
+// Inputs that several modules' tests use.
+import random
+
+// Returns a mix of noise, runs and repeats, both near and far. It has few zeros, so that a hole's
+// filling seldom passes for the original.
+pub fn repetitive(seed: Int, size: Int) -> List<u8> {
+  var rng = random.new(seed), bytes = rng.bytes(8)
+  while bytes.size < size {
+    if rng.chance(0.4) {
+      bytes.append(rng.bytes(1 + rng.below(if rng.chance(0.03) { 400 } else { 12 })))
+    } else {
+      reach = rng.choice([3, 40, 2000, 80_000]) else panic("there's a choice")
+      distance = 1 + rng.below(min(bytes.size, reach))
+      for _ in 0..rng.below(if rng.chance(0.05) { 700 } else { 30 }) {
+        bytes.push(bytes[bytes.size - distance])
+      }
+    }
+  }
+
+  bytes.truncate(size)
+  bytes
+}
