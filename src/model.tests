@@ -57,3 +57,20 @@ pub fn longest_chain(all: [Origin]) -> Int {
 
   depths.max() else 0
 }
+
+// Returns the origins of the bytes in each frame of an undamaged file, and checks their markers.
+pub fn read_frames(packed: [u8]) -> List<List<Origin>> {
+  expect packed.size > 0 and packed.size % 512 == 0
+  var frames = List<List<Origin>>(), position = 0
+  for start in 0..packed.size by 512 {
+    frame = packed[start..start + 512]
+    expect frame[4..6] == (if start + 512 == packed.size { "F." } else { "F1" }).bytes
+    expect frame[6..10] == packed[6..10]
+    expect frame[10..16] == u64(position).le_bytes()[..6]
+    found = origins(frame[16..], position) else panic("a payload is malformed")
+    position += found.size
+    frames.push(found)
+  }
+
+  frames
+}
