@@ -1,5 +1,7 @@
 // Inputs that several modules' tests use.
 import random
+import ./frames { Marker, Position }
+import ./packer { Packer }
 
 // Returns a mix of noise, runs and repeats, both near and far. It has few zeros, so that a hole's
 // filling seldom passes for the original.
@@ -19,4 +21,15 @@ pub fn repetitive(seed: Int, size: Int) -> List<u8> {
 
   bytes.truncate(size)
   bytes
+}
+
+pub fn packed(input: [u8], chain_limit: u8 = 4, file_id: u32 = 0xaaaa_0001) -> List<u8> {
+  Packer(file_id, chain_limit).add(input, is_last: true)
+}
+
+// Returns a frame with a good checksum, whatever its tokens and position are.
+pub fn forged_frame(number: Size, position: Position, tokens: [u8], is_last: Bool) -> List<u8> {
+  var payload = copy tokens
+  payload.grow_to(frames.payload_size, 0)
+  copy frames.seal(number, Marker { file_id: 0xaaaa_0001, position, is_last }, payload)[..]
 }
