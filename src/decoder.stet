@@ -56,7 +56,7 @@ fn Decoder.add<E>(edit self, number: Size, marker: Marker, payload: [u8], write:
   }
 
   if marker.position != @position { fail Refusal.impossible(number) }
-  if not @window.add_payload(payload) { fail Refusal.impossible(number) }
+  if not @window.add_payload(payload, (_, _) => {}) { fail Refusal.impossible(number) }
   @position = Position.of(@position + @window.added().size) else fail Refusal.impossible(number)
   write(@window.added())
   @file_id = marker.file_id
