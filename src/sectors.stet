@@ -1,0 +1,57 @@
+// The list of lost sectors. They're counted from 0 at the start of the packed file.
+import ./frames { frame_size }
+
+pub type SectorSize = Int where it >= 1
+
+pub data SectorRange { first: Int, last: Int } where 0 <= first <= last
+
+pub data BadSector { item: Text }
+
+const separators = ascii_set(", \t\r")
+
+// Reads numbers and ranges such as "3,17-20", between commas, spaces or lines. # starts a comment.
+pub fn parse(text: Str) -> List<SectorRange> fails BadSector {
+  var ranges = List<SectorRange>()
+  for line in text.lines() {
+    for item in line.cut('#').0.split_in(separators) {
+      if not item.is_empty() { ranges.push(parse_range(item) else fail BadSector { item }) }
+    }
+  }
+
+  ranges
+}
+
+fn parse_range(item: Str) -> SectorRange? {
+  (low, high) = item.cut('-')
+  first = try low.parse_digits(10)
+  last = try (high else low).parse_digits(10)
+  if first <= last { SectorRange { first, last } } else { none }
+}
+
+// Says of each frame in turn whether it's lost. The ranges before `passed` lie behind it.
+pub type LostSectors {
+  ranges: List<SectorRange>,
+  sector_size: SectorSize,
+  passed: Size = 0,
+  next_frame: Size = 0,
+} where passed <= ranges.size
+
+// The ranges may overlap, and be in any order.
+pub fn LostSectors.new(ranges: [SectorRange], sector_size: SectorSize) -> LostSectors {
+  LostSectors { ranges: ranges.sorted_by(range => range.first), sector_size }
+}
+
+// Moves past a frame, and returns whether any of it lies in a lost sector.
+pub fn LostSectors.next_is_lost(edit self) -> Bool {
+  first = @next_frame * frame_size / @sector_size
+  last = (@next_frame * frame_size + frame_size - 1) / @sector_size
+  while @passed < @ranges.size and @ranges[@passed].last < first { @passed += 1 }
+  @next_frame += 1
+  @passed < @ranges.size and @ranges[@passed].first <= last
+}
+
+// Whether the list names a sector that comes after all the frames so far.
+pub fn LostSectors.has_later(self) -> Bool {
+  sector_count = (@next_frame * frame_size).ceil_div(@sector_size)
+  @ranges.any(range => range.last >= sector_count)
+}

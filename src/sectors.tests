@@ -1,0 +1,37 @@
+fn pairs(text: Str) -> List<(Int, Int)> { parse(text).map(range => (range.first, range.last)) }
+
+test "numbers and ranges, between commas, spaces and lines" {
+  expect pairs("3,17-20, 0 5-5") == [(3, 3), (17, 20), (0, 0), (5, 5)]
+  expect pairs("# from the imager\r\n7\r\n\n  9 # and not 10\n") == [(7, 7), (9, 9)]
+  expect pairs("").is_empty()
+}
+
+test "anything else is refused" {
+  item = each("x", "-1", "1-", "5-4", "1-2-3", "+1", "0x10", "1.5", "99999999999999999999")
+  expect parse("1,{item},2") fails BadSector { item: found } and found == item
+}
+
+test "a frame is lost if any of its bytes is in a listed sector" (listed: List<(u8, u8)>) {
+  sector_size = each(100, 512, 520, 4096)
+  ranges =
+    listed.map(((first, more)) => SectorRange { first: first % 40, last: first % 40 + more % 4 })
+  var lost = LostSectors(ranges, sector_size)
+  for frame in 0..40 {
+    var is_lost = false
+    for byte in frame * 512..frame * 512 + 512 {
+      if byte % 512 != 0 and byte % sector_size != 0 { continue }
+      is_lost = is_lost or ranges.any(range => range.first <= byte / sector_size <= range.last)
+    }
+
+    expect lost.next_is_lost() == is_lost
+    expect lost.has_later() == ranges.any(range => range.last * sector_size >= frame * 512 + 512)
+  }
+}
+
+test "the largest numbers don't overflow" {
+  most = Int.max_value()
+  var lost = LostSectors(parse("1-{most}"), 512)
+  expect not lost.next_is_lost() and lost.next_is_lost() and lost.has_later()
+  lost = LostSectors(parse("0"), most)
+  expect lost.next_is_lost() and not lost.has_later()
+}
