@@ -1,6 +1,8 @@
 // Puts the original together from a packed file's frames, in one pass.
 import codec
 import ./frames { Marker, Position, frame_size, payload_size }
+import ./holes { Hole }
+import ./tokens { max_span }
 import ./window { Window }
 
 // Why a file can't be decoded. Each number is that of a frame.
@@ -44,20 +46,44 @@ pub fn Decoder.add_whole<E>(edit self, frame: [u8], write: fn([u8]) fails E) {
   number = @next_number
   if @has_ended { fail Refusal.trailing(number) }
   (marker, payload) = frames.open(number, frame) else fail Refusal.damaged(number)
-  @add(number, marker, payload, write)
+  @add(number, marker, payload, write, _ => panic("no frame was skipped"))
 }
 
-// Decodes a frame that has been opened.
-fn Decoder.add<E>(edit self, number: Size, marker: Marker, payload: [u8], write: fn([u8]) fails E) {
+// Decodes a frame that has been opened. Any frames that were skipped since the last one are lost,
+// and the marker says how many bytes they stood for.
+pub fn Decoder.add<E>(
+  edit self,
+  number: Size,
+  marker: Marker,
+  payload: [u8],
+  write: fn([u8]) fails E,
+  report: fn(Hole) fails E,
+) {
   require number >= @next_number, payload.size == payload_size
 
   if @file_id is some(expected) and expected != marker.file_id {
     fail Refusal.mixed(number, expected, marker.file_id)
   }
 
-  if marker.position != @position { fail Refusal.impossible(number) }
-  if not @window.add_payload(payload, (_, _) => {}) { fail Refusal.impossible(number) }
-  @position = Position.of(@position + @window.added().size) else fail Refusal.impossible(number)
+  // Bounding the gap keeps a forged marker from filling the disk with zeros.
+  gap = marker.position - @position
+  if @has_ended or gap < 0 or gap.ceil_div(max_span) > number - @next_number {
+    fail Refusal.impossible(number)
+  }
+
+  if gap > 0 { report(Hole { start: @position, size: gap, cause: :lost }) }
+  for done in 0..gap by max_span {
+    @window.add_unknown(min(gap - done, max_span))
+    write(@window.added())
+  }
+
+  is_well_formed = @window.add_payload(payload, (offset, size) => {
+    report(Hole { start: marker.position + offset, size, cause: :copied })
+  })
+
+  if not is_well_formed { fail Refusal.impossible(number) }
+  end = marker.position + @window.added().size
+  @position = Position.of(end) else fail Refusal.impossible(number)
   write(@window.added())
   @file_id = marker.file_id
   @next_number = number + 1

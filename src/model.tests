@@ -74,3 +74,38 @@ pub fn read_frames(packed: [u8]) -> List<List<Origin>> {
 
   frames
 }
+
+pub data Salvaged { data: List<u8>, map: Text }
+
+// Works out what salvage should write, from the undamaged file and the numbers of its lost frames.
+pub fn salvaged(packed: [u8], lost: [Int]) -> Salvaged {
+  frames = read_frames(packed)
+  var kept = frames.size
+  while kept > 0 and lost.has(kept - 1) { kept -= 1 }
+
+  var bytes = List<u8>(), states = List<Str>()
+  for number, frame in frames[..kept] {
+    is_lost = lost.has(number)
+    for origin in frame {
+      (byte, state) = match origin {
+        _ if is_lost => (u8(0), "lost")
+        :literal(literal) => (literal, "known")
+        :copy_of(source) if states[source] == "known" => (bytes[source], "known")
+        :copy_of(_) => (u8(0), "copied")
+      }
+
+      bytes.push(byte)
+      states.push(state)
+    }
+  }
+
+  var map = "", start = 0
+  for end in 1..=states.size {
+    if end < states.size and states[end] == states[start] { continue }
+    if states[start] != "known" { map.add("{start} {end - start} {states[start]}\n") }
+    start = end
+  }
+
+  map.add(if kept == frames.size { "end {bytes.size}\n" } else { "{bytes.size} ? lost\nend ?\n" })
+  Salvaged { data: bytes, map }
+}
