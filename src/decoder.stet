@@ -24,7 +24,7 @@ Refusal is Shown {
         "the frame at byte {number * frame_size} has a good checksum, but impossible contents"
       :mixed(number, expected, found) =>
         "it starts as file {id_text(expected)}, but has a frame of file {id_text(found)}"
-          + " at byte {number * frame_size}"
+          + " at byte {number * frame_size} (salvage --id chooses one)"
     }
   }
 }

@@ -9,6 +9,9 @@ pub data Hole { start: Size, size: Size, cause: Cause }
 
 pub const heading = "# start size cause\n"
 
+// This has no last line, so it vouches for nothing.
+pub const withdrawn = "# salvage didn't finish\n"
+
 // Holds the latest hole back, in case the next one carries on from it.
 pub type HoleMap {
   latest: Hole? = none,

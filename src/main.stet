@@ -5,19 +5,38 @@ import system
 import ./commands
 import ./decoder { Refusal }
 import ./packer { TooLarge }
+import ./salvager { Salvager }
+import ./sectors { BadSector, LostSectors, SectorRange, SectorSize }
 
 // Compresses files so that most of one survives the loss of some sectors. Any file may be -.
 type Command =
   | pack(input: cli.FileOrDash, output: cli.FileOrDash, Pack)  // compress a file
   | unpack(input: cli.FileOrDash, output: cli.FileOrDash)      // restore an undamaged file
+  // recover what's left of a damaged file, and write a map of its holes
+  | salvage(input: cli.FileOrDash, output: cli.FileOrDash, map: cli.FileOrDash, Salvage)
 
 data Pack {
   chain_limit: u8 = 4,  // the most copies between a byte and its literal, from 0 to 255
 }
 
+data Salvage {
+  lost: List<Text>,  // lost sectors, such as 3,17-20, where the input's first is 0
+  lost_file: List<cli.File>,  // a file that lists lost sectors
+  sector_size: SectorSize = 512,  // the size of the listed sectors
+  id: Text?,  // if sectors of several packed files are mixed, the id of the one to recover
+}
+
 Command is cli.Cli
 Pack is cli.Cli { chain_limit as "-c --chain-limit N" }
 
+Salvage is cli.Cli {
+  lost as "-l --lost SECTORS",
+  lost_file as "--lost-file FILE",
+  sector_size as "-s --sector-size BYTES",
+  id as "--id ID"
+}
+
+const exit_holes: u8 = 1
 const exit_trouble: u8 = 2
 const exit_refused: u8 = 3
 
@@ -45,6 +64,42 @@ fn refuse_to_replace(input: io.Stat, outputs: [Path?]) {
   }
 }
 
+fn lost_ranges(options: Salvage, outputs: [Path?]) -> List<SectorRange> {
+  var ranges = options.lost.flat_map(list => sectors.parse(list))
+  for file in options.lost_file {
+    ranges.append(sectors.parse(open_input(file.path(), outputs).read_all().utf8_lossy()))
+  }
+
+  ranges
+}
+
+fn parse_id(text: Str) -> u32 {
+  number = text.parse_digits(16).map(digits => u32.of(digits))
+  some(some(id)) = number else fail Misuse { message: "--id takes up to 8 hexadecimal digits" }
+  id
+}
+
+fn are_one_output(first: Path?, second: Path?) -> Bool {
+  match (first, second) {
+    (none, none) => true
+    (some(a), some(b)) => io.is_same_file(a, b) or (io.is_within(a, b) and io.is_within(b, a))
+    else => false
+  }
+}
+
+fn salvage(input: Path?, output: Path?, map: Path?, options: Salvage) -> u8 {
+  if are_one_output(output, map) {
+    fail Misuse { message: "the output and the map have to differ" }
+  }
+
+  lost = LostSectors(lost_ranges(options, [output, map]), options.sector_size)
+  var salvager = Salvager(lost, options.id.map(id => parse_id(id)))
+  var reader = open_input(input, [output, map])
+  commands.salvage(edit reader, output, map, edit salvager)
+  for line in salvager.summary().lines() { io.print_error("flotsam: {line}") }
+  if salvager.has_holes() { exit_holes } else { 0 }
+}
+
 fn run(command: Command) -> u8 {
   match command {
     :pack(input, output, options) => {
@@ -55,6 +110,8 @@ fn run(command: Command) -> u8 {
       var reader = open_input(input.path(), [output.path()])
       commands.unpack(edit reader, output.path())
     }
+    :salvage(input, output, map, options) =>
+      return salvage(input.path(), output.path(), map.path(), options)
   }
 
   0
@@ -66,6 +123,8 @@ fn main() -> u8 {
     match e {
       io.Error(error) => io.report(exit_trouble, "flotsam: {error}")
       Misuse(misuse) => io.report(exit_trouble, "flotsam: {misuse.message}")
+      BadSector(bad) =>
+        io.report(exit_trouble, "flotsam: {bad.item} isn't a sector or a range of them")
       TooLarge(_) => io.report(exit_refused, "flotsam: the input has 256 TiB or more")
       Refusal(refusal) => io.report(
         exit_refused,

@@ -2,10 +2,11 @@
 import server/scenarios {
   CommandResult, check_all_or_nothing, read_file, read_file_bytes, run_command, write_file,
 }
+import ./holes
 import ./model
 import ./samples
 
-const original = samples.repetitive(3, 9000)
+const original = samples.repetitive(3, 24_000)
 const packed = samples.packed(original)
 
 // Runs a test's commands on a machine that starts with the files `in` and `packed`.
@@ -80,5 +81,104 @@ test "whatever fails, unpack leaves the old output or the whole new one" with sc
   with_tool(() => {
     write_file("out", "old")
     check_all_or_nothing("unpack packed out")
+  })
+}
+
+fn expect_salvaged(lost_frames: [Int]) {
+  expected = model.salvaged(packed, lost_frames)
+  expect contents("out") == expected.data
+  expect read_file("map") == "# start size cause\n{expected.map}"
+}
+
+test "an undamaged file is salvaged whole" with scenarios {
+  with_tool(() => {
+    expect run_command("salvage packed out -") == CommandResult {
+      stdout: "# start size cause\nend 24000\n",
+      stderr: "flotsam: recovered 24,000 of 24,000 bytes\n",
+    }
+
+    expect contents("out") == original
+  })
+}
+
+test "lost sectors come from options and files, in any size" with scenarios {
+  with_tool(() => {
+    write_file("list", "# bad blocks\n5\n1\n")
+    expect run_command("salvage packed out map -l 3-4 --lost 0 --lost-file list").exit_code == 1
+    expect_salvaged([0, 1, 3, 4, 5])
+    expect run_command("salvage - out map -l 1 -s 2048", input: packed).exit_code == 1
+    expect_salvaged([4, 5, 6, 7])
+  })
+}
+
+test "a salvage, worked by hand" with scenarios {
+  image = concat([
+    samples.forged_frame(0, 0, [0x30, 'a', 'b', 'c'], is_last: false),
+    List.filled(512, u8(0)),
+    samples.forged_frame(2, 5, [0x13, '-', 6, 0], is_last: true),
+    [0],
+  ])
+  with_tool(() => {
+    expect run_command("salvage - - map -l 9", input: image) == CommandResult {
+      exit_code: 1,
+      stdout: "abc\0\0-abc\0\0-",
+      stderr: "flotsam: recovered 8 of 12 bytes (2 lost, 2 copied from those)\n"
+        + "flotsam: found damage that wasn't listed in 1 frame, the first at byte 512\n"
+        + "flotsam: ignored what came after the file's end\n"
+        + "flotsam: the list has sectors beyond the input's end\n",
+    }
+
+    expect read_file("map") == "# start size cause\n3 2 lost\n9 2 copied\nend 12\n"
+  })
+}
+
+test "a lost end is a hole, and so is a file with nothing left" with scenarios {
+  with_tool(() => {
+    cut = run_command("salvage - out map", input: packed[..1024])
+    expect cut.exit_code == 1 and cut.stderr.contains("the end is lost")
+    expect_salvaged(List.filled_by(packed.size / 512, i => i + 2))
+    unpacked = run_command("salvage in out map")
+    expect unpacked.exit_code == 1 and unpacked.stderr.contains("no frame is intact")
+    expect_salvaged(List.filled_by(packed.size / 512, i => i))
+  })
+}
+
+test "a mix of two files is refused until one is chosen" with scenarios {
+  image = concat([samples.packed(original, file_id: 0xb2)[..512], packed[512..]])
+  with_tool(() => {
+    message = "it starts as file 000000b2, but has a frame of file aaaa0001 at byte 512"
+    expect run_command("salvage - out map", input: image)
+      == failure(3, "can't decode the input: {message} (salvage --id chooses one)")
+    expect read_file("out") is none and read_file("map") is none
+    expect run_command("salvage - out map --id aaaa0001", input: image).exit_code == 1
+    expect_salvaged([0])
+  })
+}
+
+test "salvage refuses a bad command line before it writes" with scenarios {
+  (arguments, message) = each(
+    ("packed map", "an output would overwrite an input"),
+    ("out packed", "an output would overwrite an input"),
+    ("out list --lost-file list", "an output would overwrite an input"),
+    ("out ./out", "the output and the map have to differ"),
+    ("- -", "the output and the map have to differ"),
+    ("out map -l 1,x", "x isn't a sector or a range of them"),
+    ("out map --id 123456789", "--id takes up to 8 hexadecimal digits"),
+  )
+  with_tool(() => {
+    write_file("list", "1")
+    expect run_command("salvage packed {arguments}") == failure(2, message)
+    expect contents("packed") == packed and read_file("list") == "1"
+    expect read_file("out") is none and read_file("map") is none
+  })
+}
+
+test "whatever fails, a finished map describes the data beside it" with scenarios {
+  with_tool(() => {
+    expect run_command("salvage packed out map").exit_code == 0
+    simulate(() => { _ = run_command("salvage packed out map -l 1") })
+    if read_file("map") != holes.withdrawn {
+      expect_salvaged(if contents("out") == original { [] } else { [1] })
+    }
   })
 }

@@ -1,23 +1,22 @@
 // Decides which frames of a damaged file to believe, and decodes those.
 import ./decoder { Decoder }
-import ./frames
+import ./frames { Marker, frame_size }
 import ./holes { HoleMap }
 import ./sectors { LostSectors }
 
 // What became of the input's frames.
-pub data Tally {
+data Tally {
   intact: Size = 0,
-  listed: Size = 0,
   damaged: Size = 0,  // not listed, but failed their checksums or are another file's
   first_damaged: Size? = none,
-  trailing: Size = 0,  // come after the file's last frame
+  has_trailing: Bool = false,  // whether any come after the file's last frame
 }
 
 pub type Salvager {
-  pub readonly decoder: Decoder,
-  pub readonly lost: LostSectors,
-  pub readonly map: HoleMap,
-  pub readonly tally: Tally = Tally {},
+  decoder: Decoder,
+  lost: LostSectors,
+  map: HoleMap,
+  tally: Tally = Tally {},
   only_id: u32?,
   frame_count: Size = 0,
 }
@@ -42,10 +41,8 @@ pub fn Salvager.add<E>(
     @decoder.add(number, marker, payload, write_data, hole => @map.add(hole, write_map))
     @tally.intact += 1
   } else if @decoder.has_ended {
-    @tally.trailing += 1
-  } else if is_listed {
-    @tally.listed += 1
-  } else {
+    @tally.has_trailing = true
+  } else if not is_listed {
     @tally.damaged += 1
     @tally.first_damaged = @tally.first_damaged else number
   }
@@ -55,6 +52,34 @@ pub fn Salvager.map_ending(self) -> Text { @map.ending(@decoder.position, @decod
 
 pub fn Salvager.has_holes(self) -> Bool { @map.lost_bytes > 0 or not @decoder.has_ended }
 
-fn Salvager.wants(self, marker: frames.Marker) -> Bool {
-  @only_id is none or @only_id == marker.file_id
+// Describes the outcome in a few lines, for the person who runs the command.
+pub fn Salvager.summary(self) -> Text {
+  unknown = @map.lost_bytes + @map.copied_bytes
+  var text = "recovered {(@decoder.position - unknown).with_commas()} of "
+  text.add("{@decoder.position.with_commas()} bytes")
+  if unknown > 0 {
+    text.add(
+      " ({@map.lost_bytes.with_commas()} lost, {@map.copied_bytes.with_commas()} copied from those)"
+    )
+  }
+
+  text.add("\n")
+  if @tally.intact == 0 {
+    text.add("no frame is intact, so this may not be a packed file\n")
+  } else if not @decoder.has_ended {
+    text.add("the end is lost, so the original was longer than that\n")
+  }
+
+  if @tally.first_damaged is some(number) {
+    count = @tally.damaged.with_noun("frame", "frames")
+    text.add(
+      "found damage that wasn't listed in {count}, the first at byte {number * frame_size}\n"
+    )
+  }
+
+  if @tally.has_trailing { text.add("ignored what came after the file's end\n") }
+  if @lost.has_later() { text.add("the list has sectors beyond the input's end\n") }
+  text
 }
+
+fn Salvager.wants(self, marker: Marker) -> Bool { @only_id is none or @only_id == marker.file_id }

@@ -34,5 +34,16 @@ expect_exit 2 "$PROGRAM" pack - in < in
 expect_text err 'would overwrite an input'
 seq 1 50000 | cmp - in
 
+# A long map is the same in a new file, over an old one, or through a descriptor.
+seq 1 400000 | "$PROGRAM" pack - packed
+seq 0 3 3000 > list
+expect_exit 1 "$PROGRAM" salvage packed data map --lost-file list
+expect_exit 1 "$PROGRAM" salvage packed data /dev/stdout --lost-file list
+cmp map out
+expect_exit 1 "$PROGRAM" salvage packed data /dev/fd/3 --lost-file list 3> other
+cmp map other
+expect_exit 1 "$PROGRAM" salvage packed data other --lost-file list
+cmp map other
+
 expect_exit 0 "$PROGRAM" --help
 expect_text out usage
