@@ -1,7 +1,7 @@
 // Keeps chains of copies within the limit. A byte's depth is the number of copies between it and
 // the literal that it began as, so a literal's is 0.
 import masks
-import ./tokens { BackReference }
+import ./tokens { BackReference, Distance, Length, max_length }
 
 const lanes = 32
 
@@ -17,9 +17,27 @@ pub fn Chains.new(size: Size, limit: u8) -> Chains {
 
 pub inline fn Chains.may_copy(self, source: Size) -> Bool { @depths[source] < @limit }
 
+// Records and returns the longest copy to `at` that's allowed, unless it's shorter than `least`.
+// This is the only way to make a copy, so a search can propose whatever it likes.
+pub inline fn Chains.try_copy(
+  edit self,
+  input: [u8],
+  at: Size,
+  distance: Distance,
+  least: Length,
+) -> BackReference? {
+  require input.size == @depths.size, distance <= at, at + margin <= input.size
+
+  length = @allowed_length(input, at - distance, at, min(max_length, input.size - margin - at))
+  if length < least { return none }
+  reference = BackReference { distance, length }
+  @add_copy(at, reference)
+  reference
+}
+
 // Returns how many bytes from `source` on may be copied to `at`, up to `most`. It stops at the
 // first one that differs, or whose chain is already as long as the limit.
-pub inline fn Chains.allowed_length(self, input: [u8], source: Size, at: Size, most: Size) -> Size {
+inline fn Chains.allowed_length(self, input: [u8], source: Size, at: Size, most: Size) -> Size {
   require input.size == @depths.size, source < at, at + most + margin <= input.size
 
   var length: Size = 0
@@ -35,8 +53,7 @@ pub inline fn Chains.allowed_length(self, input: [u8], source: Size, at: Size, m
   most
 }
 
-// Records a copy to `at`, which `allowed_length` has to have allowed.
-pub inline fn Chains.add_copy(edit self, at: Size, reference: BackReference) {
+inline fn Chains.add_copy(edit self, at: Size, reference: BackReference) {
   require reference.distance <= at, at + reference.length + margin <= @depths.size
 
   source = at - reference.distance

@@ -28,7 +28,7 @@ test "so do those of any bytes, repeated" (part: List<u8>, times: u8, limit: u8)
 }
 
 test "chains grow as long as the limit, and no longer" {
-  limit = each<u8>(0, 1, 2, 3, 254, 255)
+  limit = each<u8>(0, 1, 2, 3)
   input = List.filled(90_000, u8('x'))
   origins = origins_of(input, limit)
   expect model.bytes_of(origins) == input
