@@ -18,7 +18,8 @@ pub fn Chains.new(size: Size, limit: u8) -> Chains {
 pub inline fn Chains.may_copy(self, source: Size) -> Bool { @depths[source] < @limit }
 
 // Records and returns the longest copy to `at` that's allowed, unless it's shorter than `least`.
-// This is the only way to make a copy, so a search can propose whatever it likes.
+// This is the only way to make a copy, so a search can propose whatever it likes, from left to
+// right.
 pub inline fn Chains.try_copy(
   edit self,
   input: [u8],
@@ -56,10 +57,25 @@ inline fn Chains.allowed_length(self, input: [u8], source: Size, at: Size, most:
 inline fn Chains.add_copy(edit self, at: Size, reference: BackReference) {
   require reference.distance <= at, at + reference.length + margin <= @depths.size
 
-  source = at - reference.distance
-  direct = min(reference.length, reference.distance)
-  for i in 0..direct { @depths[at + i] = @depths[source + i] + 1 }
+  BackReference { distance, length } = reference
+  source = at - distance
+  if distance < length {
+    for i in 0..distance { @depths[at + i] = @depths[source + i] + 1 }
 
-  // The rest repeats the same source, so it's no deeper.
-  for i in direct..reference.length { @depths[at + i] = @depths[at + i - reference.distance] }
+    // The rest repeats the same source, so it's no deeper.
+    for i in distance..length { @depths[at + i] = @depths[at + i - distance] }
+    return
+  }
+
+  for done in 0..length by lanes {
+    // The lanes past the copy's end stay literals. Only their sums can wrap, and those are dropped.
+    used = u8(min(length - done, lanes))
+    var row = [u8(0); lanes]
+    for k in 0..lanes { row[k] = @depths[source + done + k] +% 1 }
+    for k in 0..lanes {
+      row[k] = if u8(k) < used { row[k] } else { 0 }
+    }
+
+    for k in 0..lanes { @depths[at + done + k] = row[k] }
+  }
 }
