@@ -10,6 +10,7 @@ pub const margin = lanes
 
 // The depth of each byte of an input. Those that no copy has reached yet count as literals.
 pub type Chains { pub readonly limit: u8, pub readonly depths: List<u8> }
+  claim every depth in @depths { depth <= @limit }
 
 pub fn Chains.new(size: Size, limit: u8) -> Chains {
   Chains { limit, depths: List.filled(size, 0) }
@@ -29,6 +30,21 @@ pub inline fn Chains.try_copy(
 ) -> BackReference? {
   require input.size == @depths.size, distance <= at, at + margin <= input.size
 
+  claim @limit == old @limit, @depths.size == old @depths.size
+  claim every i in 0..at { @depths[i] == (old @depths)[i] }
+  claim if result is none { @depths == old @depths }
+
+  // Each byte of a copy equals its source, and is counted as one step further from its literal.
+  claim if result is some(made) {
+    made.distance == distance
+      and made.length >= least
+      and at + made.length <= input.size
+      and every i in at..at + made.length {
+        input[i] == input[i - distance]
+          and @depths[i] == Int(@depths[i - distance]) + Int(i - distance < at)
+      }
+  }
+
   length = @allowed_length(input, at - distance, at, min(max_length, input.size - margin - at))
   if length < least { return none }
   reference = BackReference { distance, length }
@@ -40,6 +56,10 @@ pub inline fn Chains.try_copy(
 // first one that differs, or whose chain is already as long as the limit.
 inline fn Chains.allowed_length(self, input: [u8], source: Size, at: Size, most: Size) -> Size {
   require input.size == @depths.size, source < at, at + most + margin <= input.size
+  claim result <= most
+  claim every i in source..source + result {
+    input[i] == input[i + at - source] and @depths[i] < @limit
+  }
 
   var length: Size = 0
   while length < most {
@@ -56,6 +76,15 @@ inline fn Chains.allowed_length(self, input: [u8], source: Size, at: Size, most:
 
 inline fn Chains.add_copy(edit self, at: Size, reference: BackReference) {
   require reference.distance <= at, at + reference.length + margin <= @depths.size
+  proved require every i in at - reference.distance..at - reference.distance + reference.length {
+    @depths[i] < @limit
+  }
+
+  claim @limit == old @limit, @depths.size == old @depths.size
+  claim every i in 0..at { @depths[i] == (old @depths)[i] }
+  claim every i in at..at + reference.length {
+    @depths[i] == Int(@depths[i - reference.distance]) + Int(i - reference.distance < at)
+  }
 
   BackReference { distance, length } = reference
   source = at - distance

@@ -34,6 +34,9 @@ pub fn Salvager.add<E>(
   write_data: fn([u8]) fails E,
   write_map: fn([u8]) fails E,
 ) {
+  // A frame that's listed as lost never reaches the decoder.
+  claim before Decoder.add { last LostSectors.next_is_lost returned false }
+
   number = @frame_count
   @frame_count += 1
   is_listed = @lost.next_is_lost()

@@ -35,14 +35,33 @@ pub type LostSectors {
   passed: Size = 0,
   next_frame: Size = 0,
 } where passed <= ranges.size
+  claim every i in 0..@ranges.size {
+    every j in i..@ranges.size { @ranges[i].first <= @ranges[j].first }
+  }
+  claim every i in 0..@passed {
+    (@ranges[i].last + 1) * @sector_size <= @next_frame * frame_size
+  }
+
+// Whether any byte of the frame is in one of the range's sectors.
+spec fn overlaps(range: SectorRange, sector_size: Int, frame: Int) -> Bool {
+  range.first * sector_size < (frame + 1) * frame_size
+    and frame * frame_size < (range.last + 1) * sector_size
+}
 
 // The ranges may overlap, and be in any order.
 pub fn LostSectors.new(ranges: [SectorRange], sector_size: SectorSize) -> LostSectors {
+  claim is_permutation(result.ranges, ranges),
+    result.sector_size == sector_size,
+    result.next_frame == 0
+
   LostSectors { ranges: ranges.sorted_by(range => range.first), sector_size }
 }
 
 // Moves past a frame, and returns whether any of it lies in a lost sector.
 pub fn LostSectors.next_is_lost(edit self) -> Bool {
+  claim result == any range in @ranges { overlaps(range, @sector_size, old @next_frame) }
+  claim @next_frame == old @next_frame + 1, @ranges == old @ranges, @sector_size == old @sector_size
+
   first = @next_frame * frame_size / @sector_size
   last = (@next_frame * frame_size + frame_size - 1) / @sector_size
   while @passed < @ranges.size and @ranges[@passed].last < first { @passed += 1 }

@@ -110,9 +110,15 @@ inline fn Writer.put_byte(edit self, byte: u8) {
 pub fn replay(payload: [u8], literals: [u8], edit plane: [u8], start: Size) -> Size? {
   require payload.size == payload_size, literals.size == payload_size
   require start + replay_room <= plane.size
+  claim never panics
+  claim terminates
+  claim if result is some(end) { start <= end <= start + max_span }
+  claim every i in 0..start { plane[i] == (old plane)[i] }
 
   var from: Size = 0, to: Size = start
   while from < payload_size and payload[from] != 0 {
+    invariant from <= payload_size, start <= to, 4 * (to - start) <= max_length * from
+
     var count = Int(payload[from] >> 4), code = Int(payload[from] & 15)
     from += 1
     if count == extended {
@@ -149,6 +155,8 @@ pub fn replay(payload: [u8], literals: [u8], edit plane: [u8], start: Size) -> S
 // Fills `length` bytes from `at` on with repeats of the `distance` bytes before them.
 inline fn repeat_earlier(edit plane: [u8], at: Size, distance: Distance, length: Length) {
   require distance <= at, at + length + overshoot <= plane.size
+  claim every i in 0..at { plane[i] == (old plane)[i] }
+  claim every i in at..at + length { plane[i] == plane[i - distance] }
 
   source = at - distance
   if distance >= 16 {
