@@ -102,6 +102,44 @@ inline fn Writer.put_byte(edit self, byte: u8) {
   @used += 1
 }
 
+// Where a byte comes from: an offset in the payload, or a distance back in the original.
+pub spec type Origin = literal(Int) | copied(Int) | nowhere
+
+// Reads the format plainly, to find the origin of the byte at `offset` among those that the tokens
+// from `from` on stand for.
+pub spec fn origin(payload: [u8], from: Int, offset: Int) -> Origin {
+  decreases payload.size - from
+
+  token = byte_at(payload, from)
+  if token == 0 { return :nowhere }
+  first_literal = from + if token / 16 == 15 { 2 } else { 1 }
+  count = token / 16 + if token / 16 == 15 { byte_at(payload, from + 1) } else { 0 }
+  if offset < count { return :literal(first_literal + offset) }
+
+  rest = first_literal + count
+  if token % 16 == 0 { return origin(payload, rest, offset - count) }
+  length = 3 + token % 16 + if token % 16 == 15 { byte_at(payload, rest + 2) } else { 0 }
+  if offset < count + length {
+    return :copied(byte_at(payload, rest) + 256 * byte_at(payload, rest + 1))
+  }
+
+  origin(payload, rest + if token % 16 == 15 { 3 } else { 2 }, offset - count - length)
+}
+
+spec fn byte_at(payload: [u8], at: Int) -> Int {
+  if 0 <= at < payload.size { payload[at] } else { 0 }
+}
+
+// Whether the plane's byte at `at` is the literal or the earlier byte that its origin names.
+pub spec fn follows(source: Origin, literals: [u8], plane: [u8], at: Int) -> Bool {
+  0 <= at < plane.size and match source {
+    :literal(offset) => 0 <= offset < literals.size and plane[at] == literals[offset]
+    :copied(distance) =>
+      1 <= distance <= min(at, max_distance) and plane[at] == plane[at - distance]
+    :nowhere => false
+  }
+}
+
 // Carries out a payload's tokens in `plane`, from `start` on, and returns where they end. It
 // returns none if a token is cut short, or copies from before the plane.
 //
@@ -115,9 +153,19 @@ pub fn replay(payload: [u8], literals: [u8], edit plane: [u8], start: Size) -> S
   claim if result is some(end) { start <= end <= start + max_span }
   claim every i in 0..start { plane[i] == (old plane)[i] }
 
+  // It produces every byte that the tokens stand for, each from its origin, and no more.
+  claim if result is some(end) {
+    origin(payload, 0, end - start) is :nowhere
+      and every i in start..end { follows(origin(payload, 0, i - start), literals, plane, i) }
+  }
+
   var from: Size = 0, to: Size = start
   while from < payload_size and payload[from] != 0 {
     invariant from <= payload_size, start <= to, 4 * (to - start) <= max_length * from
+    invariant every i in start..to { follows(origin(payload, 0, i - start), literals, plane, i) }
+    invariant every i in to..plane.size {
+      origin(payload, 0, i - start) == origin(payload, from, i - to)
+    }
 
     var count = Int(payload[from] >> 4), code = Int(payload[from] & 15)
     from += 1
