@@ -77,11 +77,11 @@ pub fn Decoder.add<E>(
     write(@window.added())
   }
 
-  is_well_formed = @window.add_payload(payload, (offset, size) => {
-    report(Hole { start: marker.position + offset, size, cause: :copied })
-  })
+  runs = @window.add_payload(payload) else fail Refusal.impossible(number)
+  for run in runs {
+    report(Hole { start: marker.position + run.offset, size: run.size, cause: :copied })
+  }
 
-  if not is_well_formed { fail Refusal.impossible(number) }
   end = marker.position + @window.added().size
   @position = Position.of(end) else fail Refusal.impossible(number)
   write(@window.added())

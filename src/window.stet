@@ -21,6 +21,26 @@ pub type Window {
   end: Size = 0,
   at_risk: Size = 0,
 } where bytes.size == capacity, marks.size == capacity, start <= end <= capacity
+  claim @at_risk <= max_distance
+  claim if @at_risk > 0 {
+    every i in max(@end - max_distance + @at_risk, 0)..@end { @marks[i] != unknown }
+  }
+
+// Some of an addition's bytes, counted from its start.
+pub data Run { offset: Size, size: Size }
+
+// The byte that's this far back from the end, or none if it's unknown.
+spec fn Window.recent(self, distance: Int) -> u8? {
+  at = @end - distance
+  if not (0 <= at < @end) or (@at_risk > 0 and @marks[at] == unknown) { none } else { @bytes[at] }
+}
+
+// Whether `count` bytes were added, and no earlier one that's still in reach has changed.
+spec fn Window.continues(self, before: Window, count: Int) -> Bool {
+  every distance in 1..=max_distance - count {
+    @recent(distance + count) == before.recent(distance)
+  }
+}
 
 pub fn Window.new() -> Window {
   Window { bytes: List.filled(capacity, 0), marks: List.filled(capacity, known) }
@@ -29,6 +49,8 @@ pub fn Window.new() -> Window {
 // Adds bytes that were lost.
 pub fn Window.add_unknown(edit self, count: Size) {
   require 0 < count <= max_span
+  claim @end - @start == count, @continues(old self, count)
+  claim every distance in 1..=count { @recent(distance) is none }
 
   @make_room()
   if @at_risk == 0 { @marks[..@start].last_items(max_distance).fill(known) }
@@ -38,28 +60,71 @@ pub fn Window.add_unknown(edit self, count: Size) {
   @at_risk = max_distance
 }
 
-// Decodes a payload, and calls `report` with the offset and size of each run of its bytes that was
-// copied from unknown ones. It adds nothing and returns false if the payload is malformed.
-pub fn Window.add_payload<E>(edit self, payload: [u8], report: fn(Size, Size) fails E) -> Bool {
+// Decodes a payload, and returns the runs of its bytes that were copied from unknown ones. It adds
+// nothing and returns none if the payload is malformed.
+pub fn Window.add_payload(edit self, payload: [u8]) -> List<Run>? {
   require payload.size == payload_size
+  claim @continues(old self, @end - @start)
 
-  @make_room()
-  @end = tokens.replay(payload, payload, edit @bytes, @start) else return false
-  if @at_risk == 0 { return true }
-
-  // These are the same tokens, so they end at the same place.
-  _ = tokens.replay(payload, literal_marks, edit @marks, @start)
-  marks = @marks[@start..@end]
-  var done: Size = 0
-  while marks[done..].find(unknown) is some(gap) {
-    size = marks[done + gap..].find_or_end(known)
-    report(done + gap, size)
-    done += gap + size
+  // A literal is known. A copy has its source's value, and is unknown exactly if its source is.
+  claim every offset in 0..@end - @start {
+    @recent(@end - @start - offset) == match tokens.origin(payload, 0, offset) {
+      :literal(at) => payload.get(at)
+      :copied(distance) if distance > offset => (old self).recent(distance - offset)
+      :copied(distance) => @recent(@end - @start - offset + distance)
+      :nowhere => none
+    }
   }
 
-  reach = if done == 0 { @at_risk } else { done + max_distance }
-  @at_risk = max(reach - marks.size, 0)
-  true
+  // The runs cover the unknown bytes, and no others.
+  claim if result is some(runs) {
+    every offset in 0..@end - @start {
+      (@recent(@end - @start - offset) is none) == covers(runs, offset)
+    }
+  }
+
+  @make_room()
+  end = try tokens.replay(payload, payload, edit @bytes, @start)
+  if @at_risk == 0 {
+    @end = end
+    return []
+  }
+
+  if tokens.replay(payload, literal_marks, edit @marks, @start) != end {
+    panic("the same tokens ended in two places")
+  }
+
+  runs = unknown_runs(@marks[@start..end])
+  reach = if runs.last() is some(run) { run.offset + run.size + max_distance } else { @at_risk }
+  @at_risk = max(reach - (end - @start), 0)
+  @end = end
+  runs
+}
+
+spec fn covers(runs: [Run], offset: Int) -> Bool {
+  any run in runs { run.offset <= offset < run.offset + run.size }
+}
+
+fn unknown_runs(marks: [u8]) -> List<Run> {
+  claim every i in 0..marks.size { (marks[i] == unknown) == covers(result, i) }
+  claim if result.last() is some(last) {
+    last.offset + last.size <= marks.size
+      and every i in last.offset + last.size..marks.size { marks[i] != unknown }
+  }
+
+  var runs = List<Run>(), done: Size = 0
+  while marks[done..].find(unknown) is some(gap) {
+    invariant done <= marks.size, done == (runs.last().map(run => run.offset + run.size) else 0)
+    invariant every run in runs { run.offset + run.size <= done }
+    invariant every i in 0..done { (marks[i] == unknown) == covers(runs, i) }
+
+    offset = done + gap
+    size = marks[offset..].find_where(mark => mark != unknown) else (marks.size - offset)
+    runs.push(Run { offset, size })
+    done = offset + size
+  }
+
+  runs
 }
 
 // The bytes of the last addition.
@@ -68,6 +133,7 @@ pub fn Window.added(self) -> [u8] { @bytes[@start..@end] }
 // Begins an addition, and slides the window if that might not fit.
 fn Window.make_room(edit self) {
   claim @start == @end, @end + replay_room <= capacity
+  claim @continues(old self, 0)
 
   if @end + replay_room > capacity {
     @bytes.copy_items(@end - max_distance, 0, max_distance)

@@ -2,10 +2,10 @@ import ./tokens { BackReference, Writer, max_length }
 
 // Adds a payload that has the literals and then the copy, and returns its unknown runs.
 fn Window.add(edit self, literals: Str, distance: Int, length: Int) -> List<(Size, Size)> {
-  var writer = Writer(), runs = List<(Size, Size)>()
+  var writer = Writer()
   writer.add_copy(literals, BackReference { distance, length })
-  expect @add_payload(writer.finish()[0].bytes, (offset, size) => runs.push((offset, size)))
-  runs
+  runs = @add_payload(writer.finish()[0].bytes) else panic("the payload was refused")
+  runs.map(run => (run.offset, run.size))
 }
 
 // Adds exactly this many known bytes.
