@@ -2,6 +2,8 @@
 import ./frames { payload_size }
 import ./tokens { max_distance, max_span, replay_room }
 
+must only panic explicitly
+
 // It's several windows long, so that it seldom has to slide, and small enough to stay in the cache.
 const capacity = 1 << 19
 
