@@ -15,3 +15,19 @@
 5. An undamaged file unpacks to exactly what I packed, and a damaged one never passes for whole.
 6. Nothing in a sector that I listed as lost is believed, however good it looks.
 7. My input is never overwritten, and nothing in it can crash the program.
+
+## Other rules
+- Packing the same input twice gives different bytes, because each packed file has a random id.
+- A packed file is a whole number of 512-byte frames, so even an empty input takes 512 bytes.
+- The chain limit is from 0 to 255, and an input is smaller than 256 TiB.
+- A frame is lost whole if any of it is damaged, missing or in a listed sector.
+- A frame only counts at its own place in the file. If an image leaves a bad sector out, and doesn't
+  fill it in, all that follows is lost.
+- A read error stops any command, so salvage works on an image and not on the failing disk.
+- Salvage ignores slack after the file's end, and listed sectors beyond the input's, and says so.
+  `unpack` refuses anything after the end.
+- A frame with a good checksum but impossible tokens or position stops salvage, since it can't tell
+  which frame is wrong. Listing that sector as lost lets it go on.
+- If no frame is intact, salvage writes an empty output and a map that's all hole, and exits with 1.
+- An output file is replaced whole or not at all. A stream may have had part of the data when a
+  command fails.
