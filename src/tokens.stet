@@ -162,6 +162,8 @@ pub fn replay(payload: [u8], literals: [u8], edit plane: [u8], start: Size) -> S
   var from: Size = 0, to: Size = start
   while from < payload_size and payload[from] != 0 {
     invariant from <= payload_size, start <= to, 4 * (to - start) <= max_length * from
+
+    // The bytes so far follow their origins, and the tokens that are left give those of the rest.
     invariant every i in start..to { follows(origin(payload, 0, i - start), literals, plane, i) }
     invariant every i in to..plane.size {
       origin(payload, 0, i - start) == origin(payload, from, i - to)
