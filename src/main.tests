@@ -34,6 +34,15 @@ test "a file is packed within the chosen limit, and unpacked" with scenarios {
   })
 }
 
+test "a large limit reaches the packer unchanged" with scenarios {
+  limit = each(5, 17, 32, 100, 254, 255)
+  with_tool(() => {
+    expect run_command("pack - small -c {limit}", input: samples.nested_records())
+      == CommandResult {}
+    expect model.longest_chain(model.read_frames(contents("small")).flatten()) == limit
+  })
+}
+
 test "a dash is a standard stream" with scenarios {
   text = each("", "to be or not to be")
   with_tool(() => {

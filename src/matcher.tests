@@ -35,6 +35,13 @@ test "chains grow as long as the limit, and no longer" {
   expect model.longest_chain(origins) == limit
 }
 
+test "every limit is reached exactly, by an input that would pass it" {
+  input = samples.nested_records()
+  for limit in 0..=255 {
+    expect model.longest_chain(origins_of(input, u8(limit))) == limit
+  }
+}
+
 test "even a limit of 1 packs a run, or a phrase that keeps coming back" {
   input = each("x", "ab", "the same forty bytes, over and over again").bytes.repeat(3000)
   expect literal_count(origins_of(input, 1)) < input.size / 20

@@ -23,6 +23,18 @@ pub fn repetitive(seed: Int, size: Int) -> List<u8> {
   bytes
 }
 
+// Returns records that are each a new byte and then the whole record before. So each can be a copy
+// of the last, and together they'd make a longer chain than any limit allows.
+pub fn nested_records() -> List<u8> {
+  var rng = random.new(1), record = rng.bytes(8), bytes = List<u8>()
+  for _ in 0..400 {
+    record = rng.bytes(1) + record
+    bytes.extend(record)
+  }
+
+  bytes
+}
+
 pub fn packed(input: [u8], chain_limit: u8 = 4, file_id: u32 = 0xaaaa_0001) -> List<u8> {
   Packer(file_id, chain_limit).add(input, is_last: true)
 }
