@@ -120,6 +120,18 @@ test "lost sectors come from options and files, in any size" with scenarios {
   })
 }
 
+test "every list counts, however many there are" with scenarios {
+  with_tool(() => {
+    write_file("first", "6")
+    write_file("empty", "")
+    write_file("long", "# {"-".repeat(70_000)}\n{"1\n".repeat(300)}8")
+    write_file("last", "3")
+    lists = "--lost-file first --lost-file empty -l 0 --lost-file long -l 5 --lost-file last -l 10"
+    expect run_command("salvage packed out map {lists}").exit_code == 1
+    expect_salvaged([0, 1, 3, 5, 6, 8, 10])
+  })
+}
+
 test "a salvage, worked by hand" with scenarios {
   image = concat([
     samples.forged_frame(0, 0, [0x30, 'a', 'b', 'c'], is_last: false),
@@ -164,18 +176,54 @@ test "a mix of two files is refused until one is chosen" with scenarios {
   })
 }
 
+test "a stale sector of an earlier version is never reported as recovered" with scenarios {
+  with_tool(() => {
+    write_file("earlier", original.map(byte => byte ^ 1))
+    expect run_command("pack earlier stale") == CommandResult {}
+    expect run_command("pack in fresh") == CommandResult {}
+    fresh = contents("fresh")
+    image = concat([fresh[..1024], contents("stale")[1024..1536], fresh[1536..]])
+    expect run_command("unpack - out", input: image).exit_code == 3
+    expect run_command("salvage - out map", input: image).exit_code == 3
+    expect read_file("out") is none and read_file("map") is none
+
+    id = fresh.load_le32(6).hex(8)
+    expect run_command("salvage - out map --id {id}", input: image).exit_code == 1
+    expect_salvaged([2])
+  })
+}
+
+test "each packed file has a new id, in which every bit varies" with scenarios {
+  with_tool(() => {
+    var ids = Set<u32>(), in_some: u32 = 0, in_all = u32.max_value()
+    for _ in 0..40 {
+      expect run_command("pack - small", input: "the same text") == CommandResult {}
+      id = contents("small").load_le32(6)
+      ids.add(id)
+      in_some |= id
+      in_all &= id
+    }
+
+    expect ids.size == 40 and in_some == u32.max_value() and in_all == 0
+  })
+}
+
 test "salvage refuses a bad command line before it writes" with scenarios {
   (arguments, message) = each(
     ("packed map", "an output would overwrite an input"),
     ("out packed", "an output would overwrite an input"),
     ("out list --lost-file list", "an output would overwrite an input"),
+    ("list map --lost-file other --lost-file list", "an output would overwrite an input"),
     ("out ./out", "the output and the map have to differ"),
     ("- -", "the output and the map have to differ"),
     ("out map -l 1,x", "x isn't a sector or a range of them"),
+    ("out map --lost-file list --lost-file in.txt", "some isn't a sector or a range of them"),
     ("out map --id 123456789", "--id takes up to 8 hexadecimal digits"),
   )
   with_tool(() => {
     write_file("list", "1")
+    write_file("other", "2")
+    write_file("in.txt", "some text")
     expect run_command("salvage packed {arguments}") == failure(2, message)
     expect contents("packed") == packed and read_file("list") == "1"
     expect read_file("out") is none and read_file("map") is none
