@@ -239,3 +239,19 @@ test "whatever fails, a finished map describes the data beside it" with scenario
     }
   })
 }
+
+test "whatever fails, an old map of any length isn't left beside new data" with scenarios {
+  // The last is longer than an output's buffer.
+  hole_count = each(0, 20, 10_000)
+  old_map = "# start size cause\n{"7 1 lost\n".repeat(hole_count)}end 8\n"
+  with_tool(() => {
+    write_file("out", "old data")
+    write_file("map", old_map)
+    simulate(() => { _ = run_command("salvage packed out map -l 1") })
+    if read_file("map") == old_map {
+      expect read_file("out") == "old data"
+    } else if read_file("map") != holes.withdrawn {
+      expect_salvaged([1])
+    }
+  })
+}
