@@ -31,3 +31,5 @@
 - If no frame is intact, salvage writes an empty output and a map that's all hole, and exits with 1.
 - An output file is replaced whole or not at all. A stream may have had part of the data when a
   command fails.
+- Salvage replaces an old map with "# salvage didn't finish" before any new data can be seen. If the
+  output is a stream or an empty file, that's at the start, so even a refused input withdraws it.

@@ -34,21 +34,42 @@ pub fn unpack(edit input: io.Reader, out: Path?) {
 // withdrawn before the data is saved, and the new map only gets its last line after that.
 pub fn salvage(edit input: io.Reader, out: Path?, map: Path?, edit salvager: Salvager) {
   old_map = if map is some(path) { io.stat(path) } else { none }
+  is_streamed = may_be_stream(out)
   io.save_or_print(map, write_map => {
     write_map(holes.heading)
+
+    // A stream gets its data as it's decoded, and a file only once that has succeeded.
+    if is_streamed { withdraw(map, old_map) }
     io.save_or_print(out, write_data => {
       for_each_frame(edit input, frame => salvager.add(frame, write_data, write_map))
-      if map is some(path) and old_map is some(stat) { withdraw(path, stat) }
+      if not is_streamed { withdraw(map, old_map) }
     })
 
     write_map(salvager.map_ending())
   })
 }
 
-// A file that has changed since the run began is a stream, such as /dev/stdout, with the new map.
-fn withdraw(map: Path, before: io.Stat) {
-  if before.kind is :file and before.size > 0 and io.stat(map) == before {
-    io.save(map, holes.withdrawn)
+// An empty file may be one that the shell opened, and that's named by a path such as /dev/fd/3.
+fn may_be_stream(output: Path?) -> Bool {
+  path = output else return true
+  stat = io.stat(path) else return false
+  stat.kind is not :file or stat.size == 0 or is_standard_output(stat)
+}
+
+// Whether standard output leads to this file or pipe. A terminal or /dev/null doesn't count, since
+// it holds nothing that could be spoiled.
+pub fn is_standard_output(stat: io.Stat) -> Bool {
+  stat.kind is not :char_device and io.stat("/dev/stdout") is some(own) and own.is_same_file(stat)
+}
+
+// A file that has changed since the run began is a stream, such as /dev/stderr, with the new map.
+fn withdraw(map: Path?, before: io.Stat?) {
+  (some(path), some(stat)) = (map, before) else return
+  if stat.kind is :file
+      and stat.size > 0
+      and io.stat(path) == stat
+      and not is_standard_output(stat) {
+    io.save(path, holes.withdrawn)
   }
 }
 

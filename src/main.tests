@@ -255,3 +255,14 @@ test "whatever fails, an old map of any length isn't left beside new data" with 
     }
   })
 }
+
+test "an old map is withdrawn before data is streamed, and kept if the old data is" with scenarios {
+  image = concat([packed[..1024], samples.packed(original, file_id: 0xb2)[1024..]])
+  with_tool(() => {
+    expect run_command("salvage packed out map").exit_code == 0
+    expect run_command("salvage - out map", input: image).exit_code == 3
+    expect_salvaged([])
+    expect run_command("salvage - - map", input: image).exit_code == 3
+    expect read_file("map") == holes.withdrawn
+  })
+}

@@ -45,5 +45,19 @@ cmp map other
 expect_exit 1 "$PROGRAM" salvage packed data other --lost-file list
 cmp map other
 
+# A run that fails after it has streamed some data doesn't leave the old map to vouch for that.
+{ head -c 1024000 packed; "$PROGRAM" pack data - | tail -c +1024001; } > mixed
+for stream in - /dev/stdout /dev/fd/3; do
+  cp other map
+  expect_exit 3 "$PROGRAM" salvage mixed "$stream" map 3> partial
+  test -s out || test -s partial
+  test "$(cat map)" = "# salvage didn't finish"
+done
+
+# A file that the map is only appended to isn't an old map.
+echo earlier > log
+"$PROGRAM" salvage packed /dev/null /dev/stdout --lost-file list >> log 2> err || test $? = 1
+{ echo earlier; cat other; } | cmp - log
+
 expect_exit 0 "$PROGRAM" --help
 expect_text out usage
