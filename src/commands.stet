@@ -9,6 +9,10 @@ import ./salvager { Salvager }
 // Enough segments to keep many cores busy.
 const batch_size = 16 * segment_size
 
+pub data Misuse { message: LogLine }
+
+pub const one_output = Misuse { message: "the output and the map have to differ" }
+
 pub fn pack(edit input: io.Reader, out: Path?, chain_limit: u8) {
   // It's random so that even two versions of one file can be told apart.
   var packer = Packer(u32(Random.below(1 << 32)), chain_limit)
@@ -45,6 +49,8 @@ pub fn salvage(edit input: io.Reader, out: Path?, map: Path?, edit salvager: Sal
       if not is_streamed { withdraw(map, old_map) }
     })
 
+    // Two new names can turn out to be one file, as a link and its missing target do.
+    if (out, map) is (some(a), some(b)) and io.is_same_file(a, b) { fail one_output }
     write_map(salvager.map_ending())
   })
 }

@@ -2,7 +2,7 @@
 import cli
 import io
 import system
-import ./commands
+import ./commands { Misuse, is_standard_output, one_output }
 import ./decoder { Refusal }
 import ./packer { TooLarge }
 import ./salvager { Salvager }
@@ -40,8 +40,6 @@ const exit_holes: u8 = 1
 const exit_trouble: u8 = 2
 const exit_refused: u8 = 3
 
-data Misuse { message: LogLine }
-
 // Opens an input, unless writing one of the outputs would replace it. None is a standard stream.
 fn open_input(path: Path?, outputs: [Path?]) -> io.Reader {
   source = if path is some(named) {
@@ -58,7 +56,12 @@ fn open_input(path: Path?, outputs: [Path?]) -> io.Reader {
 
 fn refuse_to_replace(input: io.Stat, outputs: [Path?]) {
   for output in outputs {
-    if output is some(path) and io.stat(path) is some(stat) and stat.is_same_file(input) {
+    is_input = match output {
+      some(path) => io.stat(path) is some(stat) and stat.is_same_file(input)
+      none => input.kind is :file | :block_device and is_standard_output(input)
+    }
+
+    if is_input {
       fail Misuse { message: "an output would overwrite an input" }
     }
   }
@@ -83,14 +86,13 @@ fn are_one_output(first: Path?, second: Path?) -> Bool {
   match (first, second) {
     (none, none) => true
     (some(a), some(b)) => io.is_same_file(a, b) or (io.is_within(a, b) and io.is_within(b, a))
-    else => false
+    (some(path), none) | (none, some(path)) =>
+      io.stat(path) is some(stat) and is_standard_output(stat)
   }
 }
 
 fn salvage(input: Path?, output: Path?, map: Path?, options: Salvage) -> u8 {
-  if are_one_output(output, map) {
-    fail Misuse { message: "the output and the map have to differ" }
-  }
+  if are_one_output(output, map) { fail one_output }
 
   lost = LostSectors(lost_ranges(options, [output, map]), options.sector_size)
   var salvager = Salvager(lost, options.id.map(id => parse_id(id)))

@@ -32,7 +32,24 @@ expect_exit 2 "$PROGRAM" pack in link
 expect_text err 'would overwrite an input'
 expect_exit 2 "$PROGRAM" pack - in < in
 expect_text err 'would overwrite an input'
+expect_exit 2 sh -c '"$PROGRAM" pack in - 1<> in'
+expect_text err 'would overwrite an input'
+expect_exit 2 sh -c '"$PROGRAM" pack - - < in >> in'
+expect_text err 'would overwrite an input'
 seq 1 50000 | cmp - in
+
+# The map never replaces the data or gets mixed into it, whatever names they go by.
+for outputs in '- /dev/stdout' '/dev/stdout -' '- out' 'out -'; do
+  expect_exit 2 "$PROGRAM" salvage packed $outputs
+  expect_text err 'have to differ'
+done
+"$PROGRAM" salvage packed - /dev/stdout 2> err | cmp - /dev/null
+expect_text err 'have to differ'
+ln -s target dangling
+expect_exit 2 "$PROGRAM" salvage packed dangling target
+expect_text err 'have to differ'
+cmp in target
+"$PROGRAM" salvage packed /dev/null - > /dev/null 2> err
 
 # A long map is the same in a new file, over an old one, or through a descriptor.
 seq 1 400000 | "$PROGRAM" pack - packed
