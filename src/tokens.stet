@@ -9,7 +9,10 @@
 //
 // A copy that's longer than its distance repeats its source, so each of its bytes comes straight
 // from a byte before the copy. A source may lie in an earlier frame.
+import ./format { Source, byte_at, copy_sources, literal_sources, payload_sources, token_at }
 import ./frames { payload_size }
+
+part proofs/tokens
 
 const extended = 15
 const length_bias = 3
@@ -33,34 +36,82 @@ pub data BackReference { distance: Distance, length: Length }
 // `span` is the number of original bytes that the tokens stand for.
 pub data Payload { span: Size = 0, bytes: [u8; payload_size] = [0; payload_size] }
 
+pub spec fn Payload.sources(self) -> [Source] { payload_sources(@bytes, 0) }
+
+pub spec fn all_sources(payloads: [Payload]) -> [Source] {
+  payloads.flat_map(payload => payload.sources())
+}
+
+pub spec fn have_true_spans(payloads: [Payload]) -> Bool {
+  every payload in payloads { payload.span == payload.sources().size }
+}
+
 // Lays tokens out in payloads, so that none crosses from one to the next.
 pub type Writer { full: List<Payload> = [], current: Payload = Payload {}, used: Size = 0 }
   where used <= payload_size
 
-pub fn Writer.new() -> Writer { Writer {} }
+// What a reader would find in the bytes that have been written.
+pub spec fn Writer.sources(self) -> [Source] { all_sources(@full) + @current.sources() }
+
+// This isn't a claim on the type, since it's false while a token is half written.
+pub spec fn Writer.is_between_tokens(self) -> Bool {
+  reaches(@current.bytes, 0, @used)
+    and (every i in @used..payload_size { @current.bytes[i] == 0 })
+    and @current.span == @current.sources().size
+    and have_true_spans(@full)
+}
+
+pub fn Writer.new() -> Writer {
+  claim result.is_between_tokens(), result.sources().size == 0
+
+  Writer {}
+}
 
 pub fn Writer.add_literals(edit self, literals: [u8]) {
+  proved require @is_between_tokens()
+  claim @is_between_tokens(), @sources() == (old self).sources() + literal_sources(literals)
+
   var rest = literals
-  while not rest.is_empty() { rest = @put_some_literals(rest) }
+  while not rest.is_empty() {
+    invariant @is_between_tokens()
+    invariant @sources() + literal_sources(rest) == (old self).sources() + literal_sources(literals)
+
+    rest = @put_some_literals(rest)
+  }
 }
 
 // Adds the literals, and then the copy.
 pub inline fn Writer.add_copy(edit self, literals: [u8], reference: BackReference) {
+  proved require @is_between_tokens()
+  claim @is_between_tokens()
+  claim @sources()
+    == (old self).sources()
+      + literal_sources(literals)
+      + copy_sources(reference.distance, reference.length)
+
   var rest = literals
   while rest.size > max_literals or token_size(rest.size, reference) > payload_size - @used {
+    invariant @is_between_tokens()
+    invariant @sources() + literal_sources(rest) == (old self).sources() + literal_sources(literals)
+
     rest = @put_some_literals(rest)
   }
 
+  spec before = self
   code = reference.length - length_bias
   @put_literals(rest, min(code, extended))
   @current.bytes.store_le16(@used, u16(reference.distance))
   @used += 2
   if code >= extended { @put_byte(u8(code - extended)) }
   @current.span += reference.length
+  proof token_is_added(before, self, rest, reference.distance, reference.length)
 }
 
 // There's always at least one payload, so that even an empty file has a frame.
 pub fn Writer.finish(take self) -> List<Payload> {
+  proved require @is_between_tokens()
+  claim result.size > 0, have_true_spans(result), all_sources(result) == (old self).sources()
+
   var payloads = take @full
   payloads.push(@current)
   payloads
@@ -77,6 +128,9 @@ fn token_size(literal_count: Size, reference: BackReference) -> Int {
 // rest.
 fn Writer.put_some_literals(edit self, literals: [u8]) -> [u8] {
   from literals
+  proved require @is_between_tokens()
+  claim @is_between_tokens()
+  claim @sources() + literal_sources(result) == (old self).sources() + literal_sources(literals)
 
   count = min(min(literals.size, max_literals), payload_size - @used - 2)
   if count <= 0 {
@@ -86,6 +140,7 @@ fn Writer.put_some_literals(edit self, literals: [u8]) -> [u8] {
   }
 
   @put_literals(literals[..count], 0)
+  proof token_is_added(old self, self, literals[..count], 0, 0)
   literals[count..]
 }
 
@@ -124,10 +179,6 @@ pub spec fn origin(payload: [u8], from: Int, offset: Int) -> Origin {
   }
 
   origin(payload, rest + if token % 16 == 15 { 3 } else { 2 }, offset - count - length)
-}
-
-spec fn byte_at(payload: [u8], at: Int) -> Int {
-  if 0 <= at < payload.size { payload[at] } else { 0 }
 }
 
 // Whether the plane's byte at `at` is the literal or the earlier byte that its origin names.

@@ -1,0 +1,50 @@
+// What a packed file means, for claims to use. It's read plainly from the descriptions at the top
+// of frames.stet and tokens.stet, shares no code or constants with them, and is never built.
+
+// Where a byte of the original comes from. If a copy is longer than its distance, the bytes past
+// that are repeats. A token that runs past its payload's end is malformed.
+pub spec type Source = literal(u8) | copied(distance: Int, is_repeat: Bool) | malformed
+
+// `next` is where the following token starts. If there's no copy, `length` is 0.
+pub spec data Token { first_literal: Int, count: Int, distance: Int, length: Int, next: Int }
+
+pub spec fn byte_at(bytes: [u8], at: Int) -> Int {
+  if 0 <= at < bytes.size { bytes[at] } else { 0 }
+}
+
+pub spec fn token_at(payload: [u8], from: Int) -> Token {
+  high = byte_at(payload, from) / 16
+  low = byte_at(payload, from) % 16
+  first_literal = from + if high == 15 { 2 } else { 1 }
+  count = high + if high == 15 { byte_at(payload, from + 1) } else { 0 }
+  rest = first_literal + count
+  if low == 0 {
+    return Token { first_literal, count, distance: 0, length: 0, next: rest }
+  }
+
+  Token {
+    first_literal,
+    count,
+    distance: byte_at(payload, rest) + 256 * byte_at(payload, rest + 1),
+    length: 3 + low + if low == 15 { byte_at(payload, rest + 2) } else { 0 },
+    next: rest + if low == 15 { 3 } else { 2 },
+  }
+}
+
+pub spec fn literal_sources(bytes: [u8]) -> [Source] { bytes.map(byte => Source.literal(byte)) }
+
+pub spec fn copy_sources(distance: Int, length: Int) -> [Source] {
+  range_list(0, length).map(i => Source.copied(distance, i >= distance))
+}
+
+// The source of each byte that a payload's tokens stand for, starting with the token at `from`.
+pub spec fn payload_sources(payload: [u8], from: Int) -> [Source] {
+  decreases payload.size - from
+
+  if byte_at(payload, from) == 0 { return [] }
+  token = token_at(payload, from)
+  if token.next > payload.size { return [:malformed] }
+  literal_sources(payload[token.first_literal..token.first_literal + token.count])
+    + copy_sources(token.distance, token.length)
+    + payload_sources(payload, token.next)
+}
