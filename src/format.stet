@@ -1,5 +1,6 @@
 // What a packed file means, for claims to use. It's read plainly from the descriptions at the top
 // of frames.stet and tokens.stet, shares no code or constants with them, and is never built.
+part proofs/format
 
 // Where a byte of the original comes from. If a copy is longer than its distance, the bytes past
 // that are repeats. A token that runs past its payload's end is malformed.
@@ -47,4 +48,40 @@ pub spec fn payload_sources(payload: [u8], from: Int) -> [Source] {
   literal_sources(payload[token.first_literal..token.first_literal + token.count])
     + copy_sources(token.distance, token.length)
     + payload_sources(payload, token.next)
+}
+
+// Whether the source gives the original's byte at `at`.
+pub spec fn yields(source: Source, original: [u8], at: Int) -> Bool {
+  0 <= at < original.size and match source {
+    :literal(byte) => original[at] == byte
+    :copied(distance, _) =>
+      1 <= distance <= min(at, 65_535) and original[at] == original[at - distance]
+    :malformed => false
+  }
+}
+
+// Whether the sources give the original's bytes from `start` on.
+pub spec fn spells(sources: [Source], original: [u8], start: Int) -> Bool {
+  every i, source in sources { yields(source, original, start + i) }
+}
+
+// The number of copies between a byte and the literal that it began as. A repeat has the same
+// source as the byte that it repeats.
+pub spec fn chain_length(sources: [Source], at: Int) -> Int {
+  decreases at
+
+  if 0 <= at < sources.size
+      and sources[at] is :copied(distance, is_repeat)
+      and 1 <= distance <= at {
+    chain_length(sources, at - distance) + Int(not is_repeat)
+  } else {
+    0
+  }
+}
+
+// Whether the sources give the whole original, with no chain that's longer than the limit.
+pub spec fn is_packing(sources: [Source], original: [u8], limit: Int) -> Bool {
+  sources.size == original.size
+    and spells(sources, original, 0)
+    and every at in 0..sources.size { chain_length(sources, at) <= limit }
 }

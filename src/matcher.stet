@@ -3,13 +3,17 @@
 // Taking every match would soon leave the window full of bytes that can't be copied again. So it
 // only looks for repeats of six bytes or more, and mostly remembers literals and not their copies.
 import ./chains { Chains, margin }
-import ./tokens { Distance, Payload, Writer, max_length, min_length }
+import ./format { are_counted, is_packing, spells }
+import ./tokens { Distance, Payload, Writer, all_sources, have_true_spans, max_length, min_length }
 
 const hashed_bytes = 6
 const hash_bits = 15
 
 // The payloads copy nothing from outside this input, and no chain in them is longer than the limit.
 pub simd fn tokenize(input: [u8], chain_limit: u8) -> List<Payload> {
+  claim is_packing(all_sources(result), input, chain_limit)
+  claim result.size > 0, have_true_spans(result)
+
   var writer = Writer(), chains = Chains(input.size, chain_limit)
 
   // The low 16 bits of a recent position with each hash. One that has slid out of the window points
@@ -17,6 +21,12 @@ pub simd fn tokenize(input: [u8], chain_limit: u8) -> List<Payload> {
   var recent = [u16(0); 1 << hash_bits]
   var at: Size = 0, literals_start: Size = 0
   while at + min_length + margin <= input.size {
+    invariant writer.is_between_tokens(),
+      writer.sources().size == literals_start,
+      literals_start <= at
+    invariant chains.limit == chain_limit, chains.depths.size == input.size
+    invariant spells(writer.sources(), input, 0), are_counted(writer.sources(), chains.depths)
+
     word = input.load_le64(at)
     slot = hash(word)
     distance = Int(u16.wrap(at) -% recent[slot])
@@ -38,6 +48,10 @@ pub simd fn tokenize(input: [u8], chain_limit: u8) -> List<Payload> {
   }
 
   writer.add_literals(input[literals_start..])
+  prove every i in 0..input.size { format.chain_length(writer.sources(), i) <= chain_limit } by {
+    format.depth_bounds_chain(writer.sources(), chains.depths, i)
+  }
+
   writer.finish()
 }
 
