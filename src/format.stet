@@ -1,5 +1,7 @@
 // What a packed file means, for claims to use. It's read plainly from the descriptions at the top
 // of frames.stet and tokens.stet, shares no code or constants with them, and is never built.
+import crc
+
 part proofs/format
 
 // Where a byte of the original comes from. If a copy is longer than its distance, the bytes past
@@ -84,4 +86,26 @@ pub spec fn is_packing(sources: [Source], original: [u8], limit: Int) -> Bool {
   sources.size == original.size
     and spells(sources, original, 0)
     and every at in 0..sources.size { chain_length(sources, at) <= limit }
+}
+
+// The parts of a frame. Numbers are little-endian.
+spec fn le16_at(frame: [u8], at: Int) -> Int { byte_at(frame, at) + 256 * byte_at(frame, at + 1) }
+
+spec fn le32_at(frame: [u8], at: Int) -> Int {
+  le16_at(frame, at) + 65_536 * le16_at(frame, at + 2)
+}
+
+pub spec fn id_of(frame: [u8]) -> Int { le32_at(frame, 6) }
+pub spec fn position_of(frame: [u8]) -> Int { le32_at(frame, 10) + (le16_at(frame, 14) << 32) }
+pub spec fn is_last_frame(frame: [u8]) -> Bool { byte_at(frame, 5) == '.' }
+pub spec fn payload_of(frame: [u8]) -> [u8] { frame[min(16, frame.size)..] }
+pub spec fn frame_sources(frame: [u8]) -> [Source] { payload_sources(payload_of(frame), 0) }
+
+// Whether the frame is whole, and has the right checksum for this place in a file.
+pub spec fn is_intact(number: Int, frame: [u8]) -> Bool {
+  0 <= number < 1 << 64
+    and frame.size == 512
+    and frame[4] == 'F'
+    and frame[5] is '1' | '.'
+    and le32_at(frame, 0) == crc.crc32c_of(crc.crc32c_of(0, u64(number).le_bytes()), frame[4..])
 }

@@ -8,6 +8,7 @@
 //
 // Numbers are little-endian. The other 496 bytes are the payload, which holds whole tokens.
 import crc
+import ./format { id_of, is_intact, is_last_frame, payload_of, position_of }
 
 must not panic
 
@@ -22,9 +23,14 @@ pub type Position = Int where 0 <= it < 1 << 48
 
 pub data Marker { file_id: u32, position: Position, is_last: Bool }
 
+pub spec fn Marker.is_in(self, frame: [u8]) -> Bool {
+  @file_id == id_of(frame) and @position == position_of(frame) and @is_last == is_last_frame(frame)
+}
+
 // Returns the frame that belongs at this number in the file.
 pub fn seal(number: Size, marker: Marker, payload: [u8]) -> [u8; frame_size] {
   require payload.size == payload_size
+  claim is_intact(number, result), marker.is_in(result), payload_of(result) == payload
 
   var frame = [u8(0); frame_size]
   frame.store_le16(4, if marker.is_last { last_tag } else { middle_tag })
@@ -39,6 +45,10 @@ pub fn seal(number: Size, marker: Marker, payload: [u8]) -> [u8; frame_size] {
 // Returns the marker and the payload, or none if the frame is cut short, damaged or out of place.
 pub fn open(number: Size, frame: [u8]) -> (Marker, [u8])? {
   claim if result is some((_, payload)) { payload.size == payload_size }
+  claim (result is not none) == is_intact(number, frame)
+  claim if result is some((marker, payload)) {
+    marker.is_in(frame) and payload == payload_of(frame)
+  }
 
   if frame.size != frame_size { return none }
   tag = frame.load_le16(4)
