@@ -109,3 +109,34 @@ pub spec fn is_intact(number: Int, frame: [u8]) -> Bool {
     and frame[5] is '1' | '.'
     and le32_at(frame, 0) == crc.crc32c_of(crc.crc32c_of(0, u64(number).le_bytes()), frame[4..])
 }
+
+// The last frame is short if the file ends partway through it.
+pub spec fn frame_at(file: [u8], number: Int) -> [u8] {
+  file[(number * 512).clamp(0, file.size)..(number * 512 + 512).clamp(0, file.size)]
+}
+
+// The source of each byte that a file's first `count` frames stand for.
+pub spec fn file_sources(file: [u8], count: Int) -> [Source] {
+  decreases count
+
+  if count <= 0 { return [] }
+  file_sources(file, count - 1) + frame_sources(frame_at(file, count - 1))
+}
+
+// Whether every frame is intact, has this id, and says where its bytes go. Only the last one says
+// that it ends the file, and only if the file is finished.
+pub spec fn has_markers(file: [u8], file_id: Int, is_finished: Bool) -> Bool {
+  file.size % 512 == 0 and every number in 0..file.size / 512 {
+    is_intact(number, frame_at(file, number))
+      and id_of(frame_at(file, number)) == file_id
+      and position_of(frame_at(file, number)) == file_sources(file, number).size
+      and is_last_frame(frame_at(file, number)) == (is_finished and number == file.size / 512 - 1)
+  }
+}
+
+// Whether this is a whole packed file of the original, with no chain that's longer than the limit.
+pub spec fn is_packed(file: [u8], original: [u8], file_id: Int, limit: Int) -> Bool {
+  file.size > 0
+    and has_markers(file, file_id, is_finished: true)
+    and is_packing(file_sources(file, file.size / 512), original, limit)
+}

@@ -64,3 +64,11 @@ spec fn has_token(
     and token.count == literals.size
     and appears_at(payload, literals, token.first_literal)
 }
+
+pub proof fn one_more_payload(payloads: [Payload], at: Int) {
+  require 0 <= at < payloads.size
+  claim all_sources(payloads[..at + 1]) == all_sources(payloads[..at]) + payloads[at].sources()
+  claim all_sources(payloads[..at + 1]).size <= all_sources(payloads).size
+
+  flat_map_join(payloads[..at + 1], payloads[at + 1..], payload => payload.sources())
+}
