@@ -40,6 +40,11 @@ pub spec fn copy_sources(distance: Int, length: Int) -> [Source] {
   range_list(0, length).map(i => Source.copied(distance, i >= distance))
 }
 
+pub spec fn token_sources(payload: [u8], token: Token) -> [Source] {
+  literals = payload.slice(token.first_literal, token.first_literal + token.count) else []
+  literal_sources(literals) + copy_sources(token.distance, token.length)
+}
+
 // The source of each byte that a payload's tokens stand for, starting with the token at `from`.
 pub spec fn payload_sources(payload: [u8], from: Int) -> [Source] {
   decreases payload.size - from
@@ -47,9 +52,16 @@ pub spec fn payload_sources(payload: [u8], from: Int) -> [Source] {
   if byte_at(payload, from) == 0 { return [] }
   token = token_at(payload, from)
   if token.next > payload.size { return [:malformed] }
-  literal_sources(payload[token.first_literal..token.first_literal + token.count])
-    + copy_sources(token.distance, token.length)
-    + payload_sources(payload, token.next)
+  token_sources(payload, token) + payload_sources(payload, token.next)
+}
+
+// Whether all the sources are literals, or copies from no further back than `history` bytes before
+// the first.
+pub spec fn are_in_reach(sources: [Source], history: Int) -> Bool {
+  every i, source in sources {
+    source is :literal(_)
+      or (source is :copied(distance, _) and 1 <= distance <= min(history + i, 65_535))
+  }
 }
 
 // Whether the source gives the original's byte at `at`.

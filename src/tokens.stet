@@ -9,7 +9,9 @@
 //
 // A copy that's longer than its distance repeats its source, so each of its bytes comes straight
 // from a byte before the copy. A source may lie in an earlier frame.
-import ./format { Source, byte_at, copy_sources, literal_sources, payload_sources, token_at }
+import ./format {
+  Source, are_in_reach, byte_at, copy_sources, literal_sources, payload_sources, token_at,
+}
 import ./frames { payload_size }
 
 part proofs/tokens
@@ -204,6 +206,10 @@ pub fn replay(payload: [u8], literals: [u8], edit plane: [u8], start: Size) -> S
   claim if result is some(end) { start <= end <= start + max_span }
   claim every i in 0..start { plane[i] == (old plane)[i] }
 
+  // It refuses only what it has to.
+  claim (result is not none) == are_in_reach(payload_sources(payload, 0), start)
+  claim if result is some(end) { end == start + payload_sources(payload, 0).size }
+
   // It produces every byte that the tokens stand for, each from its origin, and no more.
   claim if result is some(end) {
     origin(payload, 0, end - start) is :nowhere
@@ -211,6 +217,7 @@ pub fn replay(payload: [u8], literals: [u8], edit plane: [u8], start: Size) -> S
   }
 
   var from: Size = 0, to: Size = start
+  spec var done: [Source] = []
   while from < payload_size and payload[from] != 0 {
     invariant from <= payload_size, start <= to, 4 * (to - start) <= max_length * from
 
@@ -220,6 +227,12 @@ pub fn replay(payload: [u8], literals: [u8], edit plane: [u8], start: Size) -> S
       origin(payload, 0, i - start) == origin(payload, from, i - to)
     }
 
+    invariant done.size == to - start, are_in_reach(done, start)
+    invariant payload_sources(payload, 0) == done + payload_sources(payload, from)
+
+    spec token = token_at(payload, from)
+    proof next_token_is_in_reach(payload, from, done, start)
+    spec done += format.token_sources(payload, token)
     var count = Int(payload[from] >> 4), code = Int(payload[from] & 15)
     from += 1
     if count == extended {

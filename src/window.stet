@@ -1,4 +1,5 @@
 // The decoder's sliding window: the latest bytes of the original, and which of them are unknown.
+import ./format { are_in_reach, payload_sources }
 import ./frames { payload_size }
 import ./tokens { max_distance, max_span, replay_room }
 
@@ -32,19 +33,25 @@ pub type Window {
 pub data Run { offset: Size, size: Size }
 
 // The byte that's this far back from the end, or none if it's unknown.
-spec fn Window.recent(self, distance: Int) -> u8? {
+pub spec fn Window.recent(self, distance: Int) -> u8? {
   at = @end - distance
   if not (0 <= at < @end) or (@at_risk > 0 and @marks[at] == unknown) { none } else { @bytes[at] }
 }
 
+// How far back a copy can start.
+pub spec fn Window.reach(self) -> Int { min(@end, max_distance) }
+
 // Whether `count` bytes were added, and no earlier one that's still in reach has changed.
-spec fn Window.continues(self, before: Window, count: Int) -> Bool {
-  every distance in 1..=max_distance - count {
-    @recent(distance + count) == before.recent(distance)
-  }
+pub spec fn Window.continues(self, before: Window, count: Int) -> Bool {
+  @reach() == min(before.reach() + count, max_distance)
+    and every distance in 1..=max_distance - count {
+      @recent(distance + count) == before.recent(distance)
+    }
 }
 
 pub fn Window.new() -> Window {
+  claim result.reach() == 0
+
   Window { bytes: List.filled(capacity, 0), marks: List.filled(capacity, known) }
 }
 
@@ -68,6 +75,10 @@ pub fn Window.add_payload(edit self, payload: [u8]) -> List<Run>? {
   require payload.size == payload_size
   claim @continues(old self, @end - @start)
 
+  // It refuses only what it has to, and adds a byte for each source.
+  claim (result is not none) == are_in_reach(payload_sources(payload, 0), (old self).reach())
+  claim if result is not none { @end - @start == payload_sources(payload, 0).size }
+
   // A literal is known. A copy has its source's value, and is unknown exactly if its source is.
   claim every offset in 0..@end - @start {
     @recent(@end - @start - offset) == match tokens.origin(payload, 0, offset) {
@@ -79,6 +90,10 @@ pub fn Window.add_payload(edit self, payload: [u8]) -> List<Run>? {
   }
 
   // The runs cover the unknown bytes, and no others.
+  claim if result is some(runs) {
+    every run in runs { run.size > 0 and run.offset + run.size <= @end - @start }
+  }
+
   claim if result is some(runs) {
     every offset in 0..@end - @start {
       (@recent(@end - @start - offset) is none) == covers(runs, offset)
@@ -103,12 +118,13 @@ pub fn Window.add_payload(edit self, payload: [u8]) -> List<Run>? {
   runs
 }
 
-spec fn covers(runs: [Run], offset: Int) -> Bool {
+pub spec fn covers(runs: [Run], offset: Int) -> Bool {
   any run in runs { run.offset <= offset < run.offset + run.size }
 }
 
 fn unknown_runs(marks: [u8]) -> List<Run> {
   claim every i in 0..marks.size { (marks[i] == unknown) == covers(result, i) }
+  claim every run in result { run.size > 0 and run.offset + run.size <= marks.size }
   claim if result.last() is some(last) {
     last.offset + last.size <= marks.size
       and every i in last.offset + last.size..marks.size { marks[i] != unknown }
@@ -117,7 +133,7 @@ fn unknown_runs(marks: [u8]) -> List<Run> {
   var runs = List<Run>(), done: Size = 0
   while marks[done..].find(unknown) is some(gap) {
     invariant done <= marks.size, done == (runs.last().map(run => run.offset + run.size) else 0)
-    invariant every run in runs { run.offset + run.size <= done }
+    invariant every run in runs { run.size > 0 and run.offset + run.size <= done }
     invariant every i in 0..done { (marks[i] == unknown) == covers(runs, i) }
 
     offset = done + gap

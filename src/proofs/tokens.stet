@@ -72,3 +72,40 @@ pub proof fn one_more_payload(payloads: [Payload], at: Int) {
 
   flat_map_join(payloads[..at + 1], payloads[at + 1..], payload => payload.sources())
 }
+
+// What has to be true of the token at `from`, if the sources before it are in reach.
+proof fn next_token_is_in_reach(payload: [u8], from: Int, done: [Source], history: Int) {
+  require byte_at(payload, from) != 0, are_in_reach(done, history), history >= 0
+
+  spec token = token_at(payload, from)
+  spec is_good = token.next <= payload.size
+    and (token.length == 0 or 1 <= token.distance <= history + done.size + token.count)
+  claim if is_good {
+    are_in_reach(done + format.token_sources(payload, token), history)
+  } else {
+    not are_in_reach(done + payload_sources(payload, from), history)
+  }
+
+  if token.next > payload.size {
+    prove (done + payload_sources(payload, from))[done.size] is :malformed
+  } else if token.length > 0 {
+    prove (done + payload_sources(payload, from))[done.size + token.count]
+      == :copied(token.distance, token.distance <= 0)
+  }
+}
+
+// The two readings of a payload agree. One says where a literal is, and the other what it is.
+pub proof fn origin_is_source(payload: [u8], from: Int, offset: Int) {
+  require 0 <= offset < payload_sources(payload, from).size
+  decreases payload.size - from
+  claim match payload_sources(payload, from)[offset] {
+    :literal(byte) => origin(payload, from, offset) is :literal(at) and payload.get(at) == byte
+    :copied(distance, _) => origin(payload, from, offset) == :copied(distance)
+    else => true
+  }
+
+  token = token_at(payload, from)
+  if token.next <= payload.size and offset >= token.count + token.length {
+    origin_is_source(payload, token.next, offset - token.count - token.length)
+  }
+}
