@@ -46,19 +46,18 @@ pub fn Decoder.add_whole<E>(edit self, frame: [u8], write: fn([u8]) fails E) {
   number = @next_number
   if @has_ended { fail Refusal.trailing(number) }
   (marker, payload) = frames.open(number, frame) else fail Refusal.damaged(number)
-  @add(number, marker, payload, write, _ => panic("no frame was skipped"))
+  if not @add(number, marker, payload, write).is_empty() { panic("no frame was skipped") }
 }
 
-// Decodes a frame that has been opened. Any frames that were skipped since the last one are lost,
-// and the marker says how many bytes they stood for.
+// Decodes a frame that has been opened, and returns the holes in what it wrote. Any frames that
+// were skipped since the last one are lost, and the marker says how many bytes they stood for.
 pub fn Decoder.add<E>(
   edit self,
   number: Size,
   marker: Marker,
   payload: [u8],
   write: fn([u8]) fails E,
-  report: fn(Hole) fails E,
-) {
+) -> List<Hole> {
   require number >= @next_number, payload.size == payload_size
 
   if @file_id is some(expected) and expected != marker.file_id {
@@ -71,7 +70,11 @@ pub fn Decoder.add<E>(
     fail Refusal.impossible(number)
   }
 
-  if gap > 0 { report(Hole { start: @position, size: gap, cause: :lost }) }
+  var found = List<Hole>()
+  if gap > 0 {
+    found.push(Hole { start: @position, size: gap, cause: :lost })
+  }
+
   for done in 0..gap by max_span {
     @window.add_unknown(min(gap - done, max_span))
     write(@window.added())
@@ -79,7 +82,7 @@ pub fn Decoder.add<E>(
 
   runs = @window.add_payload(payload) else fail Refusal.impossible(number)
   for run in runs {
-    report(Hole { start: marker.position + run.offset, size: run.size, cause: :copied })
+    found.push(Hole { start: marker.position + run.offset, size: run.size, cause: :copied })
   }
 
   end = marker.position + @window.added().size
@@ -88,4 +91,5 @@ pub fn Decoder.add<E>(
   @file_id = marker.file_id
   @next_number = number + 1
   @has_ended = marker.is_last
+  found
 }

@@ -41,7 +41,7 @@ pub fn Salvager.add<E>(
   @frame_count += 1
   is_listed = @lost.next_is_lost()
   if not is_listed and frames.open(number, frame) is some((marker, payload)) and @wants(marker) {
-    @decoder.add(number, marker, payload, write_data, hole => @map.add(hole, write_map))
+    for hole in @decoder.add(number, marker, payload, write_data) { @map.add(hole, write_map) }
     @tally.intact += 1
   } else if @decoder.has_ended {
     @tally.has_trailing = true
