@@ -27,16 +27,27 @@ pub fn pack(edit input: io.Reader, out: Path?, chain_limit: u8) {
 }
 
 pub fn unpack(edit input: io.Reader, out: Path?) {
+  io.save_or_print(out, write => unpack_frames(edit input, write))
+}
+
+fn unpack_frames(edit input: io.Reader, write: fn([u8]) fails io.Error) {
   var decoder = Decoder()
-  io.save_or_print(out, write => {
-    for_each_frame(edit input, frame => decoder.add_whole(frame, write))
-    if not decoder.has_ended { fail Refusal.cut_short }
-  })
+  while input.fill(frame_size) > 0 {
+    invariant decoder.is_sound()
+
+    frame = input.buffered().first_items(frame_size)
+    decoder.add_whole(frame, write)
+    input.skip(frame.size)
+  }
+
+  if not decoder.has_ended { fail Refusal.cut_short }
 }
 
 // An old map must never sit beside new data, where it would vouch for the wrong bytes. So it's
 // withdrawn before the data is saved, and the new map only gets its last line after that.
 pub fn salvage(edit input: io.Reader, out: Path?, map: Path?, edit salvager: Salvager) {
+  proved require salvager.is_sound()
+
   old_map = if map is some(path) { io.stat(path) } else { none }
   is_streamed = may_be_stream(out)
   io.save_or_print(map, write_map => {
@@ -45,7 +56,7 @@ pub fn salvage(edit input: io.Reader, out: Path?, map: Path?, edit salvager: Sal
     // A stream gets its data as it's decoded, and a file only once that has succeeded.
     if is_streamed { withdraw(map, old_map) }
     io.save_or_print(out, write_data => {
-      for_each_frame(edit input, frame => salvager.add(frame, write_data, write_map))
+      salvage_frames(edit input, edit salvager, write_data, write_map)
       if not is_streamed { withdraw(map, old_map) }
     })
 
@@ -53,6 +64,25 @@ pub fn salvage(edit input: io.Reader, out: Path?, map: Path?, edit salvager: Sal
     if (out, map) is (some(a), some(b)) and io.is_same_file(a, b) { fail one_output }
     write_map(salvager.map_ending())
   })
+}
+
+// The last frame is short if the input ends partway through it.
+fn salvage_frames(
+  edit input: io.Reader,
+  edit salvager: Salvager,
+  write_data: fn([u8]) fails io.Error,
+  write_map: fn([u8]) fails io.Error,
+) {
+  proved require salvager.is_sound()
+  claim if succeeds { salvager.is_sound() }
+
+  while input.fill(frame_size) > 0 {
+    invariant salvager.is_sound()
+
+    frame = input.buffered().first_items(frame_size)
+    salvager.add(frame, write_data, write_map)
+    input.skip(frame.size)
+  }
 }
 
 // An empty file may be one that the shell opened, and that's named by a path such as /dev/fd/3.
@@ -76,14 +106,5 @@ fn withdraw(map: Path?, before: io.Stat?) {
       and io.stat(path) == stat
       and not is_standard_output(stat) {
     io.save(path, holes.withdrawn)
-  }
-}
-
-// The last frame is short if the input ends partway through it.
-fn for_each_frame<E>(edit input: io.Reader, visit: fn([u8]) fails E) {
-  while input.fill(frame_size) > 0 {
-    size = min(input.buffered().size, frame_size)
-    visit(input.buffered()[..size])
-    input.skip(size)
   }
 }

@@ -5,8 +5,9 @@ import crc
 part proofs/format
 
 // Where a byte of the original comes from. If a copy is longer than its distance, the bytes past
-// that are repeats. A token that runs past its payload's end is malformed.
-pub spec type Source = literal(u8) | copied(distance: Int, is_repeat: Bool) | malformed
+// that are repeats. A token that runs past its payload's end is malformed, and a byte whose frame
+// is gone is lost.
+pub spec type Source = literal(u8) | copied(distance: Int, is_repeat: Bool) | malformed | lost
 
 // `next` is where the following token starts. If there's no copy, `length` is 0.
 pub spec data Token { first_literal: Int, count: Int, distance: Int, length: Int, next: Int }
@@ -70,7 +71,7 @@ pub spec fn yields(source: Source, original: [u8], at: Int) -> Bool {
     :literal(byte) => original[at] == byte
     :copied(distance, _) =>
       1 <= distance <= min(at, 65_535) and original[at] == original[at - distance]
-    :malformed => false
+    :malformed | :lost => false
   }
 }
 
@@ -151,4 +152,36 @@ pub spec fn is_packed(file: [u8], original: [u8], file_id: Int, limit: Int) -> B
   file.size > 0
     and has_markers(file, file_id, is_finished: true)
     and is_packing(file_sources(file, file.size / 512), original, limit)
+}
+
+pub spec data Contents { file_id: Int, position: Int, is_last: Bool, sources: [Source] }
+
+pub spec fn contents_of(frame: [u8]) -> Contents {
+  Contents {
+    file_id: id_of(frame),
+    position: position_of(frame),
+    is_last: is_last_frame(frame),
+    sources: frame_sources(frame),
+  }
+}
+
+pub spec fn lost_sources(count: Int) -> [Source] { range_list(0, count).map(_ => Source.lost) }
+
+// The source of each byte, if only some of a file's frames are left. Each says where it goes.
+pub spec fn placed_sources(frames: [Contents?]) -> [Source] {
+  last = frames.last() else return []
+  earlier = placed_sources(frames[..frames.size - 1])
+  frame = last else return earlier
+  earlier + lost_sources(frame.position - earlier.size) + frame.sources
+}
+
+// The byte that its chain of copies leads to, or none if that ends at a lost one.
+pub spec fn value_of(sources: [Source], at: Int) -> u8? {
+  decreases at
+
+  match try sources.get(at) {
+    :literal(byte) => byte
+    :copied(distance, _) if distance >= 1 => value_of(sources, at - distance)
+    else => none
+  }
 }

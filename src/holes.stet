@@ -7,6 +7,10 @@ pub type Cause =
 
 pub data Hole { start: Size, size: Size, cause: Cause }
 
+pub spec fn is_in_hole(holes: [Hole], at: Int) -> Bool {
+  any hole in holes { hole.start <= at < hole.start + hole.size }
+}
+
 pub const heading = "# start size cause\n"
 
 // This has no last line, so it vouches for nothing.

@@ -21,9 +21,13 @@ pub type Salvager {
   frame_count: Size = 0,
 }
 
+pub spec fn Salvager.is_sound(self) -> Bool { @decoder.is_sound() }
+
 // With `only_id`, another file's frames count as damaged. Without it, nothing says which of two
 // files is wanted, so a mix is refused.
 pub fn Salvager.new(take lost: LostSectors, only_id: u32?) -> Salvager {
+  claim result.is_sound()
+
   Salvager { decoder: Decoder(), lost, map: HoleMap(), only_id }
 }
 
@@ -34,6 +38,9 @@ pub fn Salvager.add<E>(
   write_data: fn([u8]) fails E,
   write_map: fn([u8]) fails E,
 ) {
+  proved require @is_sound()
+  claim if succeeds { @is_sound() }
+
   // A frame that's listed as lost never reaches the decoder.
   claim before Decoder.add { last LostSectors.next_is_lost returned false }
 

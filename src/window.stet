@@ -49,6 +49,19 @@ pub spec fn Window.continues(self, before: Window, count: Int) -> Bool {
     }
 }
 
+// Whether the last `count` bytes are the payload's. A literal is known. A copy has its source's
+// value, and is unknown exactly if its source is.
+pub spec fn Window.has_decoded(self, before: Window, payload: [u8], count: Int) -> Bool {
+  every offset in 0..count {
+    @recent(count - offset) == match tokens.origin(payload, 0, offset) {
+      :literal(at) => payload.get(at)
+      :copied(distance) if distance > offset => before.recent(distance - offset)
+      :copied(distance) => @recent(count - offset + distance)
+      :nowhere => none
+    }
+  }
+}
+
 pub fn Window.new() -> Window {
   claim result.reach() == 0
 
@@ -77,17 +90,11 @@ pub fn Window.add_payload(edit self, payload: [u8]) -> List<Run>? {
 
   // It refuses only what it has to, and adds a byte for each source.
   claim (result is not none) == are_in_reach(payload_sources(payload, 0), (old self).reach())
-  claim if result is not none { @end - @start == payload_sources(payload, 0).size }
-
-  // A literal is known. A copy has its source's value, and is unknown exactly if its source is.
-  claim every offset in 0..@end - @start {
-    @recent(@end - @start - offset) == match tokens.origin(payload, 0, offset) {
-      :literal(at) => payload.get(at)
-      :copied(distance) if distance > offset => (old self).recent(distance - offset)
-      :copied(distance) => @recent(@end - @start - offset + distance)
-      :nowhere => none
-    }
+  claim if result is not none {
+    @end - @start == payload_sources(payload, 0).size <= max_span
   }
+
+  claim @has_decoded(old self, payload, @end - @start)
 
   // The runs cover the unknown bytes, and no others.
   claim if result is some(runs) {

@@ -69,3 +69,13 @@ pub proof fn one_more_frame(file: [u8], frame: [u8], file_id: Int) {
 
   prove frame_at(file + frame, file.size / 512) == frame
 }
+
+pub proof fn later_sources_are_ignored(sources: [Source], more: [Source], at: Int) {
+  require at < sources.size
+  decreases at
+  claim value_of(sources + more, at) == value_of(sources, at)
+
+  if at >= 0 and sources[at] is :copied(distance, _) and distance >= 1 {
+    later_sources_are_ignored(sources, more, at - distance)
+  }
+}
