@@ -56,6 +56,8 @@ pub spec fn Decoder.recovered(self, at: Int) -> u8? {
   if is_in_hole(@holes, at) { none } else { @output.bytes.get(at) }
 }
 
+pub spec fn Decoder.frame(self, number: Int) -> Contents? { try @frames.get(number) }
+
 // Whether it has recovered all that its frames give, and nothing else. A failure may end this.
 pub spec fn Decoder.is_sound(self) -> Bool {
   sources = placed_sources(@frames)
@@ -65,12 +67,12 @@ pub spec fn Decoder.is_sound(self) -> Bool {
     and (every hole in @holes { hole.size > 0 and hole.start + hole.size <= @position })
     and holds_latest(@window, sources)
     and @frames.size == @next_number
+    and (every each in @frames {
+      if each is some(frame) { @file_id is some(id) and id == frame.file_id }
+    })
     and match @frames.last() {
       none => @file_id is none and not @has_ended
-      some(last) => last is some(frame)
-        and @file_id is some(id)
-        and id == frame.file_id
-        and @has_ended == frame.is_last
+      some(last) => last is some(frame) and @has_ended == frame.is_last
     }
 }
 

@@ -99,6 +99,27 @@ pub fn HoleMap.add<E>(edit self, hole: Hole, write: fn([u8]) fails E) {
   @latest = hole
 }
 
+pub fn HoleMap.add_all<E>(edit self, found: [Hole], write: fn([u8]) fails E) {
+  claim if succeeds {
+    every at: Int {
+      is_in_hole(@holes(), at) == (is_in_hole((old self).holes(), at) or is_in_hole(found, at))
+    }
+  }
+
+  claim if succeeds {
+    @lost_bytes + @copied_bytes
+      == old @lost_bytes + old @copied_bytes + found.sum(hole => hole.size)
+  }
+
+  for i, hole in found {
+    invariant every at: Int {
+      is_in_hole(@holes(), at) == (is_in_hole((old self).holes(), at) or is_in_hole(found[..i], at))
+    }
+
+    @add(hole, write)
+  }
+}
+
 // Returns the rest of the map. If the file's last frame is gone, then so is the original's size,
 // and everything from `written` on is one more hole.
 pub fn HoleMap.ending(self, written: Size, has_last_frame: Bool) -> Text {

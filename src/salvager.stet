@@ -1,7 +1,8 @@
 // Decides which frames of a damaged file to believe, and decodes those.
-import ./decoder { Decoder }
+import ./decoder { Decoder, Refusal }
+import ./format { contents_of, id_of, is_intact }
 import ./frames { Marker, frame_size }
-import ./holes { HoleMap }
+import ./holes { HoleMap, hole_lines, is_in_hole, last_lines }
 import ./sectors { LostSectors }
 
 // What became of the input's frames.
@@ -12,21 +13,51 @@ data Tally {
   has_trailing: Bool = false,  // whether any come after the file's last frame
 }
 
+// For proofs, `image` has each frame that it was given.
 pub type Salvager {
-  decoder: Decoder,
-  lost: LostSectors,
-  map: HoleMap,
+  pub readonly decoder: Decoder,
+  pub readonly lost: LostSectors,
+  pub readonly map: HoleMap,
   tally: Tally = Tally {},
-  only_id: u32?,
+  pub readonly only_id: u32?,
   frame_count: Size = 0,
+  pub readonly image: ProofOnly<List<List<u8>>> = proof_only([]),
 }
 
-pub spec fn Salvager.is_sound(self) -> Bool { @decoder.is_sound() }
+pub spec fn Salvager.believes(self, number: Int, frame: [u8]) -> Bool {
+  not @lost.lists(number)
+    and is_intact(number, frame)
+    and if @only_id is some(id) { id == id_of(frame) }
+}
+
+// Whether it has decoded just the frames that it believes, and mapped just the decoder's holes. A
+// failure may end this.
+pub spec fn Salvager.is_sound(self) -> Bool {
+  @decoder.is_sound()
+    and @decoder.frames.size <= @image.size
+    and @image.size == @frame_count == @lost.next_frame
+    and (every number, frame in @image {
+      @decoder.frame(number) == if @believes(number, frame) { contents_of(frame) } else { none }
+    })
+    and (every at: Int {
+      is_in_hole(@map.holes(), at) == is_in_hole(@decoder.holes, at)
+    })
+    and (@map.lost_bytes + @map.copied_bytes > 0) == (@decoder.holes.size > 0)
+}
+
+pub spec fn Salvager.has_settings_of(self, other: Salvager) -> Bool {
+  @only_id == other.only_id
+    and every number: Int { @lost.lists(number) == other.lost.lists(number) }
+}
 
 // With `only_id`, another file's frames count as damaged. Without it, nothing says which of two
 // files is wanted, so a mix is refused.
 pub fn Salvager.new(take lost: LostSectors, only_id: u32?) -> Salvager {
-  claim result.is_sound()
+  proved require lost.next_frame == 0
+  claim result.is_sound(),
+    result.image.size == 0,
+    result.only_id == only_id,
+    result.lost == old lost
 
   Salvager { decoder: Decoder(), lost, map: HoleMap(), only_id }
 }
@@ -39,16 +70,22 @@ pub fn Salvager.add<E>(
   write_map: fn([u8]) fails E,
 ) {
   proved require @is_sound()
-  claim if succeeds { @is_sound() }
+  claim if succeeds { @is_sound() and @image == old @image + [frame] }
+  claim @has_settings_of(old self)
+  claim if fails Refusal(_) {
+    (old self).believes(old @image.size, frame)
+      and not (old @decoder).can_take(old @image.size, contents_of(frame))
+  }
 
   // A frame that's listed as lost never reaches the decoder.
   claim before Decoder.add { last LostSectors.next_is_lost returned false }
 
   number = @frame_count
   @frame_count += 1
+  @image = proof_only(@image + [frame])
   is_listed = @lost.next_is_lost()
   if not is_listed and frames.open(number, frame) is some((marker, payload)) and @wants(marker) {
-    for hole in @decoder.add(number, marker, payload, write_data) { @map.add(hole, write_map) }
+    @map.add_all(@decoder.add(number, marker, payload, write_data), write_map)
     @tally.intact += 1
   } else if @decoder.has_ended {
     @tally.has_trailing = true
@@ -58,9 +95,20 @@ pub fn Salvager.add<E>(
   }
 }
 
-pub fn Salvager.map_ending(self) -> Text { @map.ending(@decoder.position, @decoder.has_ended) }
+pub fn Salvager.map_ending(self) -> Text {
+  claim @map.output.bytes + result
+    == hole_lines(@map.holes()) + last_lines(@decoder.position, @decoder.has_ended)
 
-pub fn Salvager.has_holes(self) -> Bool { @map.lost_bytes > 0 or not @decoder.has_ended }
+  @map.ending(@decoder.position, @decoder.has_ended)
+}
+
+pub fn Salvager.has_holes(self) -> Bool {
+  claim if @is_sound() {
+    result == (@decoder.holes.size > 0 or not @decoder.has_ended)
+  }
+
+  @map.lost_bytes > 0 or @map.copied_bytes > 0 or not @decoder.has_ended
+}
 
 // Describes the outcome in a few lines, for the person who runs the command.
 pub fn Salvager.summary(self) -> Text {

@@ -33,7 +33,7 @@ pub type LostSectors {
   ranges: List<SectorRange>,
   sector_size: SectorSize,
   passed: Size = 0,
-  next_frame: Size = 0,
+  pub readonly next_frame: Size = 0,
 } where passed <= ranges.size
   claim every i in 0..@ranges.size {
     every j in i..@ranges.size { @ranges[i].first <= @ranges[j].first }
@@ -48,11 +48,18 @@ spec fn overlaps(range: SectorRange, sector_size: Int, frame: Int) -> Bool {
     and frame * frame_size < (range.last + 1) * sector_size
 }
 
+pub spec fn is_listed(ranges: [SectorRange], sector_size: Int, frame: Int) -> Bool {
+  any range in ranges { overlaps(range, sector_size, frame) }
+}
+
+pub spec fn LostSectors.lists(self, frame: Int) -> Bool { is_listed(@ranges, @sector_size, frame) }
+
 // The ranges may overlap, and be in any order.
 pub fn LostSectors.new(ranges: [SectorRange], sector_size: SectorSize) -> LostSectors {
   claim is_permutation(result.ranges, ranges),
     result.sector_size == sector_size,
     result.next_frame == 0
+  claim every frame: Int { result.lists(frame) == is_listed(ranges, sector_size, frame) }
 
   LostSectors { ranges: ranges.sorted_by(range => range.first), sector_size }
 }
