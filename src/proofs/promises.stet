@@ -1,0 +1,133 @@
+part of promises
+
+// Whether each frame that's left is the file's own.
+spec fn are_from(frames: [Contents?], file: [u8]) -> Bool {
+  every number, each in frames {
+    if each is some(frame) {
+      number < file.size / 512 and frame == contents_of(frame_at(file, number))
+    }
+  }
+}
+
+spec fn is_left(frames: [Contents?], number: Int) -> Bool { frames.get(number) is some(some(_)) }
+
+// The sources of the file's first `count` frames, where those of a frame that's gone are lost.
+spec fn surviving_sources(file: [u8], frames: [Contents?], count: Int) -> [Source] {
+  decreases count
+  claim result.size == file_sources(file, count).size
+
+  if count <= 0 { return [] }
+  own = frame_sources(frame_at(file, count - 1))
+  surviving_sources(file, frames, count - 1)
+    + if is_left(frames, count - 1) { own } else { lost_sources(own.size) }
+}
+
+proof fn believed_frames_are_own(salvager: Salvager, file: [u8]) {
+  require salvager.is_sound(), has_image_of(salvager, file), file.size % 512 == 0
+  claim are_from(salvager.decoder.frames, file)
+  claim every number in 0..file.size / 512 {
+    is_left(salvager.decoder.frames, number)
+      == (number < salvager.image.size and salvager.believes(number, salvager.image[number]))
+  }
+}
+
+// Since the markers are true, each frame that's left is placed just where it was.
+proof fn placing_keeps_positions(file: [u8], file_id: Int, frames: [Contents?], count: Int) {
+  require format.has_markers(file, file_id, true),
+    are_from(frames, file),
+    0 <= count <= file.size / 512
+  decreases count
+
+  spec placed = placed_sources(frames[..min(count, frames.size)])
+  claim placed.size <= file_sources(file, count).size
+  claim surviving_sources(file, frames, count)
+    == placed + lost_sources(file_sources(file, count).size - placed.size)
+  claim if is_left(frames, count - 1) { placed.size == file_sources(file, count).size }
+
+  if count > 0 {
+    placing_keeps_positions(file, file_id, frames, count - 1)
+    if count <= frames.size { prove frames[..count][..count - 1] == frames[..count - 1] }
+  }
+}
+
+proof fn surviving_source(file: [u8], frames: [Contents?], count: Int, at: Int) {
+  require 0 <= at < file_sources(file, count).size
+  decreases count
+  claim surviving_sources(file, frames, count)[at]
+    == if any number in 0..count {
+      file_sources(file, number).size <= at < file_sources(file, number + 1).size
+        and not is_left(frames, number)
+    } {
+      :lost
+    } else {
+      file_sources(file, count)[at]
+    }
+
+  prove every number in 0..count {
+    file_sources(file, number).size <= file_sources(file, count - 1).size
+  } by {
+    sources_only_grow(file, number, count - 1)
+  }
+
+  if at < file_sources(file, count - 1).size { surviving_source(file, frames, count - 1, at) }
+}
+
+proof fn sources_only_grow(file: [u8], fewer: Int, more: Int) {
+  require 0 <= fewer <= more
+  decreases more
+  claim file_sources(file, fewer).is_prefix_of(file_sources(file, more))
+
+  if fewer < more { sources_only_grow(file, fewer, more - 1) }
+}
+
+// Losing some sources can make a byte unknown, but never wrong.
+proof fn value_is_original(sources: [Source], original: [u8], at: Int) {
+  require every i, source in sources { source is :lost or format.yields(source, original, i) }
+  require 0 <= at < sources.size
+  decreases at
+  claim value_of(sources, at) is none or value_of(sources, at) == original.get(at)
+
+  if sources[at] is :copied(distance, _) { value_is_original(sources, original, at - distance) }
+}
+
+proof fn decoder_is_truthful(
+  decoder: Decoder,
+  file: [u8],
+  original: [u8],
+  file_id: Int,
+  limit: Int,
+) {
+  require is_packed(file, original, file_id, limit),
+    decoder.is_sound(),
+    are_from(decoder.frames, file)
+
+  spec surviving = surviving_sources(file, decoder.frames, file.size / 512)
+  claim decoder.position <= original.size
+  claim if decoder.has_ended { decoder.position == original.size }
+  claim every at in 0..original.size { decoder.recovered(at) == value_of(surviving, at) }
+  claim every at in 0..original.size {
+    decoder.recovered(at) is none or decoder.recovered(at) == original[at]
+  }
+
+  claim if decoder.has_ended and decoder.holes.size == 0 { decoder.output.bytes == original }
+
+  prove decoder.frames.size <= file.size / 512
+  placing_keeps_positions(file, file_id, decoder.frames, file.size / 512)
+  spec placed = placed_sources(decoder.frames)
+  prove surviving == placed + lost_sources(original.size - placed.size)
+  prove every at in 0..placed.size { value_of(surviving, at) == value_of(placed, at) } by {
+    format.later_sources_are_ignored(placed, lost_sources(original.size - placed.size), at)
+  }
+
+  prove every at, source in surviving {
+    source is :lost or format.yields(source, original, at)
+  } by {
+    surviving_source(file, decoder.frames, file.size / 512, at)
+  }
+
+  prove every at in 0..original.size {
+    value_of(surviving, at) is none or value_of(surviving, at) == original[at]
+  } by {
+    value_is_original(surviving, original, at)
+  }
+}
