@@ -150,6 +150,7 @@ pub spec fn has_markers(file: [u8], file_id: Int, is_finished: Bool) -> Bool {
 // Whether this is a whole packed file of the original, with no chain that's longer than the limit.
 pub spec fn is_packed(file: [u8], original: [u8], file_id: Int, limit: Int) -> Bool {
   file.size > 0
+    and original.size < 1 << 48
     and has_markers(file, file_id, is_finished: true)
     and is_packing(file_sources(file, file.size / 512), original, limit)
 }

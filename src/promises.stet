@@ -7,6 +7,7 @@ import ./format {
 }
 import ./holes { is_in_hole }
 import ./salvager { Salvager }
+import ./tokens { max_length, max_span }
 
 part proofs/promises
 
@@ -99,4 +100,25 @@ pub proof fn files_are_never_mixed(salvager: Salvager, first: Int, second: Int) 
   require salvager.believes(first, salvager.image[first]),
     salvager.believes(second, salvager.image[second])
   claim id_of(salvager.image[first]) == id_of(salvager.image[second])
+}
+
+// A file's own frame is never refused, whichever of the earlier ones were lost.
+pub proof fn own_frames_are_taken(
+  salvager: Salvager,
+  file: [u8],
+  original: [u8],
+  file_id: Int,
+  limit: Int,
+) {
+  require is_packed(file, original, file_id, limit),
+    salvager.is_sound(),
+    has_image_of(salvager, file)
+  require salvager.image.size < file.size / 512
+  claim salvager.decoder.can_take(
+    salvager.image.size,
+    contents_of(frame_at(file, salvager.image.size)),
+  )
+
+  believed_frames_are_own(salvager, file)
+  decoder_takes_own_frame(salvager.decoder, file, original, file_id, limit, salvager.image.size)
 }

@@ -1,7 +1,7 @@
 part of promises
 
 // Whether each frame that's left is the file's own.
-spec fn are_from(frames: [Contents?], file: [u8]) -> Bool {
+pub spec fn are_from(frames: [Contents?], file: [u8]) -> Bool {
   every number, each in frames {
     if each is some(frame) {
       number < file.size / 512 and frame == contents_of(frame_at(file, number))
@@ -90,7 +90,7 @@ proof fn value_is_original(sources: [Source], original: [u8], at: Int) {
   if sources[at] is :copied(distance, _) { value_is_original(sources, original, at - distance) }
 }
 
-proof fn decoder_is_truthful(
+pub proof fn decoder_is_truthful(
   decoder: Decoder,
   file: [u8],
   original: [u8],
@@ -130,4 +130,50 @@ proof fn decoder_is_truthful(
   } by {
     value_is_original(surviving, original, at)
   }
+}
+
+pub proof fn decoder_takes_own_frame(
+  decoder: Decoder,
+  file: [u8],
+  original: [u8],
+  file_id: Int,
+  limit: Int,
+  number: Int,
+) {
+  require is_packed(file, original, file_id, limit),
+    decoder.is_sound(),
+    are_from(decoder.frames, file)
+  require decoder.frames.size <= number < file.size / 512
+  claim decoder.can_take(number, contents_of(frame_at(file, number)))
+
+  placing_keeps_positions(file, file_id, decoder.frames, decoder.frames.size)
+  prove decoder.position == file_sources(file, decoder.frames.size).size
+  spans_are_bounded(file, decoder.frames.size, number)
+  sources_only_grow(file, number + 1, file.size / 512)
+  spec start = file_sources(file, number).size
+  prove every i, source in frame_sources(frame_at(file, number)) {
+    source == file_sources(file, file.size / 512)[start + i]
+  }
+}
+
+proof fn spans_are_bounded(file: [u8], fewer: Int, more: Int) {
+  require 0 <= fewer <= more
+  decreases more
+  claim 0
+    <= file_sources(file, more).size - file_sources(file, fewer).size
+    <= (more - fewer) * max_span
+
+  if fewer < more {
+    spans_are_bounded(file, fewer, more - 1)
+    span_is_bounded(format.payload_of(frame_at(file, more - 1)), 0)
+  }
+}
+
+proof fn span_is_bounded(payload: [u8], from: Int) {
+  require 0 <= from <= payload.size
+  decreases payload.size - from
+  claim 4 * payload_sources(payload, from).size <= max_length * (payload.size - from)
+
+  next = format.token_at(payload, from).next
+  if next <= payload.size { span_is_bounded(payload, next) }
 }
