@@ -1,10 +1,13 @@
 // What each command does with its streams. A path of none is standard output.
 import io
 import ./decoder { Decoder, Refusal }
+import ./format { Packing, frame_at, is_packed }
 import ./frames { frame_size }
 import ./holes
 import ./packer { Packer, segment_size }
+import ./promises { has_no_hidden_damage, has_read }
 import ./salvager { Salvager }
+import ./transcripts { Transcript }
 
 // Enough segments to keep many cores busy.
 const batch_size = 16 * segment_size
@@ -13,40 +16,109 @@ pub data Misuse { message: LogLine }
 
 pub const one_output = Misuse { message: "the output and the map have to differ" }
 
+// Whether a reader that was new at `start` could be reading these contents, as far as it has seen.
+spec fn reads(start: io.Reader, contents: [u8]) -> Bool {
+  start.position() == 0 and contents.size <= start.end and io.holds(start.name, contents)
+}
+
 pub fn pack(edit input: io.Reader, out: Path?, chain_limit: u8) {
   // It's random so that even two versions of one file can be told apart.
-  var packer = Packer(u32(Random.below(1 << 32)), chain_limit)
-  io.save_or_print(out, write => {
-    while input.fill(batch_size + 1) > batch_size {
-      write(packer.add(input.buffered()[..batch_size], is_last: false))
-      input.skip(batch_size)
+  file_id = u32(Random.below(1 << 32))
+  io.save_or_print(out, write => { _ = pack_batches(edit input, file_id, chain_limit, write) })
+}
+
+fn pack_batches(
+  edit input: io.Reader,
+  file_id: u32,
+  chain_limit: u8,
+  write: fn([u8]) fails io.Error,
+) -> Transcript {
+  claim every original: List<u8> {
+    if succeeds and reads(old input, original) {
+      is_packed(result.bytes, original, file_id, chain_limit)
+    }
+  }
+
+  var packer = Packer(file_id, chain_limit), output = Transcript()
+  while input.fill(batch_size + 1) > batch_size {
+    invariant packer.takes_more(),
+      packer.output == output.bytes,
+      packer.file_id == file_id,
+      packer.chain_limit == chain_limit
+    invariant input.name == old input.name, input.end == old input.end
+    invariant every original: List<u8> {
+      if reads(old input, original) {
+        input.position() == packer.input.size and packer.input.is_prefix_of(original)
+      }
     }
 
-    write(packer.add(input.buffered(), is_last: true))
-  })
+    output.send(packer.add(input.buffered()[..batch_size], is_last: false), write)
+    input.skip(batch_size)
+  }
+
+  prove every original: List<u8> {
+    if reads(old input, original) { packer.input + input.buffered() == original }
+  }
+
+  output.send(packer.add(input.buffered(), is_last: true), write)
+  output
 }
 
 pub fn unpack(edit input: io.Reader, out: Path?) {
-  io.save_or_print(out, write => unpack_frames(edit input, write))
+  io.save_or_print(out, write => { _ = unpack_frames(edit input, write) })
 }
 
-fn unpack_frames(edit input: io.Reader, write: fn([u8]) fails io.Error) {
+fn unpack_frames(edit input: io.Reader, write: fn([u8]) fails io.Error) -> Transcript {
+  // A packed file is never refused.
+  claim every image: List<u8> {
+    every packing: Packing {
+      if packing.is_valid() and reads(old input, image) and image == packing.file {
+        never fails Refusal(_)
+      }
+    }
+  }
+
+  // Success means that the input was undamaged, and that the original was written.
+  claim every image: List<u8> {
+    every packing: Packing {
+      if succeeds
+          and packing.is_valid()
+          and reads(old input, image)
+          and has_no_hidden_damage(image, packing.file) {
+        image == packing.file and result.bytes == packing.original
+      }
+    }
+  }
+
   var decoder = Decoder()
   while input.fill(frame_size) > 0 {
-    invariant decoder.is_sound()
+    invariant decoder.is_sound(), decoder.holes.size == 0
+    invariant input.name == old input.name, input.end == old input.end
+    invariant every image: List<u8> {
+      if reads(old input, image) {
+        input.position() == decoder.frames.size * frame_size and has_read(decoder, image)
+      }
+    }
 
     frame = input.buffered().first_items(frame_size)
+    prove every image: List<u8> {
+      if reads(old input, image) { frame == frame_at(image, decoder.frames.size) }
+    }
+
+    proof promises.unpacking_is_exact(decoder)
     decoder.add_whole(frame, write)
     input.skip(frame.size)
   }
 
+  proof promises.unpacking_is_exact(decoder)
   if not decoder.has_ended { fail Refusal.cut_short }
+  decoder.output
 }
 
 // An old map must never sit beside new data, where it would vouch for the wrong bytes. So it's
 // withdrawn before the data is saved, and the new map only gets its last line after that.
 pub fn salvage(edit input: io.Reader, out: Path?, map: Path?, edit salvager: Salvager) {
-  proved require salvager.is_sound()
+  proved require salvager.is_sound(), salvager.image.size == 0
 
   old_map = if map is some(path) { io.stat(path) } else { none }
   is_streamed = may_be_stream(out)
@@ -73,13 +145,34 @@ fn salvage_frames(
   write_data: fn([u8]) fails io.Error,
   write_map: fn([u8]) fails io.Error,
 ) {
-  proved require salvager.is_sound()
-  claim if succeeds { salvager.is_sound() }
+  proved require salvager.is_sound(), salvager.image.size == 0
+  claim if succeeds {
+    salvager.is_sound() and salvager.has_settings_of(old salvager)
+  }
+
+  // The salvager is given all of the input, in order.
+  claim every image: List<u8> {
+    if succeeds and reads(old input, image) {
+      salvager.image.size == image.size.ceil_div(512) and salvager.was_given(image)
+    }
+  }
 
   while input.fill(frame_size) > 0 {
-    invariant salvager.is_sound()
+    invariant salvager.is_sound(), salvager.has_settings_of(old salvager)
+    invariant input.name == old input.name, input.end == old input.end
+    invariant every image: List<u8> {
+      if reads(old input, image) {
+        input.position() == min(salvager.image.size * frame_size, image.size)
+          and salvager.image.size <= image.size.ceil_div(512)
+          and salvager.was_given(image)
+      }
+    }
 
     frame = input.buffered().first_items(frame_size)
+    prove every image: List<u8> {
+      if reads(old input, image) { frame == frame_at(image, salvager.image.size) }
+    }
+
     salvager.add(frame, write_data, write_map)
     input.skip(frame.size)
   }

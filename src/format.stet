@@ -155,6 +155,10 @@ pub spec fn is_packed(file: [u8], original: [u8], file_id: Int, limit: Int) -> B
     and is_packing(file_sources(file, file.size / 512), original, limit)
 }
 
+pub spec data Packing { file: List<u8>, original: List<u8>, file_id: Int, limit: Int }
+
+pub spec fn Packing.is_valid(self) -> Bool { is_packed(@file, @original, @file_id, @limit) }
+
 pub spec data Contents { file_id: Int, position: Int, is_last: Bool, sources: [Source] }
 
 pub spec fn contents_of(frame: [u8]) -> Contents {

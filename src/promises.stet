@@ -2,8 +2,8 @@
 // these say what salvage makes of such a file, whatever has happened to it. None of this is built.
 import ./decoder { Decoder }
 import ./format {
-  Contents, Source, contents_of, file_sources, frame_at, frame_sources, id_of, is_packed,
-  lost_sources, payload_sources, placed_sources, value_of,
+  Contents, Packing, Source, is_intact, contents_of, file_sources, frame_at, frame_sources, id_of,
+  is_packed, lost_sources, payload_sources, placed_sources, value_of,
 }
 import ./holes { is_in_hole }
 import ./salvager { Salvager }
@@ -121,4 +121,12 @@ pub proof fn own_frames_are_taken(
 
   believed_frames_are_own(salvager, file)
   decoder_takes_own_frame(salvager.decoder, file, original, file_id, limit, salvager.image.size)
+}
+
+// Whether each frame of the image is the file's own, or else fails its checksum.
+pub spec fn has_no_hidden_damage(image: [u8], file: [u8]) -> Bool {
+  every number in 0..image.size / 512 {
+    frame_at(image, number) == frame_at(file, number)
+      or not is_intact(number, frame_at(image, number))
+  }
 }

@@ -1,6 +1,6 @@
 // Decides which frames of a damaged file to believe, and decodes those.
 import ./decoder { Decoder, Refusal }
-import ./format { contents_of, id_of, is_intact }
+import ./format { contents_of, frame_at, id_of, is_intact }
 import ./frames { Marker, frame_size }
 import ./holes { HoleMap, hole_lines, is_in_hole, last_lines }
 import ./sectors { LostSectors }
@@ -43,6 +43,10 @@ pub spec fn Salvager.is_sound(self) -> Bool {
       is_in_hole(@map.holes(), at) == is_in_hole(@decoder.holes, at)
     })
     and (@map.lost_bytes + @map.copied_bytes > 0) == (@decoder.holes.size > 0)
+}
+
+pub spec fn Salvager.was_given(self, bytes: [u8]) -> Bool {
+  every number, frame in @image { frame == frame_at(bytes, number) }
 }
 
 pub spec fn Salvager.has_settings_of(self, other: Salvager) -> Bool {

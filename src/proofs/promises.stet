@@ -177,3 +177,64 @@ proof fn span_is_bounded(payload: [u8], from: Int) {
   next = format.token_at(payload, from).next
   if next <= payload.size { span_is_bounded(payload, next) }
 }
+
+// Whether the decoder has taken the image's first frames, and skipped none.
+pub spec fn has_read(decoder: Decoder, image: [u8]) -> Bool {
+  decoder.frames.size * 512 <= image.size and every number, frame in decoder.frames {
+    is_intact(number, frame_at(image, number)) and frame == contents_of(frame_at(image, number))
+  }
+}
+
+// All that unpack's loop needs, for whichever file it may be reading.
+pub proof fn unpacking_is_exact(decoder: Decoder) {
+  require decoder.is_sound(), decoder.holes.size == 0
+
+  spec count = decoder.frames.size
+  claim every packing: Packing {
+    if packing.is_valid() and has_read(decoder, packing.file) {
+      if count * 512 == packing.file.size {
+        decoder.has_ended
+      } else {
+        is_intact(count, frame_at(packing.file, count))
+          and decoder.can_take(count, contents_of(frame_at(packing.file, count)))
+      }
+    }
+  } by {
+    if count * 512 < packing.file.size {
+      decoder_takes_own_frame(
+        decoder, packing.file, packing.original, packing.file_id, packing.limit, count,
+      )
+    }
+  }
+
+  claim every image: List<u8> {
+    every packing: Packing {
+      if packing.is_valid()
+          and has_read(decoder, image)
+          and has_no_hidden_damage(image, packing.file)
+          and decoder.has_ended
+          and count * 512 == image.size {
+        image == packing.file and decoder.output.bytes == packing.original
+      }
+    }
+  } by {
+    whole_image_is_file(decoder, image, packing)
+  }
+}
+
+proof fn whole_image_is_file(decoder: Decoder, image: [u8], packing: Packing) {
+  require decoder.is_sound(), decoder.holes.size == 0, decoder.has_ended, packing.is_valid()
+  require has_read(decoder, image),
+    has_no_hidden_damage(image, packing.file),
+    decoder.frames.size * 512 == image.size
+  claim image == packing.file, decoder.output.bytes == packing.original
+
+  prove are_from(decoder.frames, packing.file)
+
+  decoder_is_truthful(decoder, packing.file, packing.original, packing.file_id, packing.limit)
+  prove image.size == packing.file.size
+  prove every at in 0..image.size { image[at] == packing.file[at] } by {
+    prove frame_at(image, at / 512) == frame_at(packing.file, at / 512)
+    prove frame_at(image, at / 512)[at % 512] == image[at]
+  }
+}
