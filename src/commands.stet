@@ -22,6 +22,11 @@ spec fn reads(start: io.Reader, contents: [u8]) -> Bool {
 }
 
 pub fn pack(edit input: io.Reader, out: Path?, chain_limit: u8) {
+  claim before pack_batches(_, id, limit, _) {
+    limit == chain_limit
+      and any Random.below(choices) returned drawn { choices == 1 << 32 and drawn == id }
+  }
+
   // It's random so that even two versions of one file can be told apart.
   file_id = u32(Random.below(1 << 32))
   io.save_or_print(out, write => { _ = pack_batches(edit input, file_id, chain_limit, write) })

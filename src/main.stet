@@ -68,6 +68,17 @@ fn refuse_to_replace(input: io.Stat, outputs: [Path?]) {
 }
 
 fn lost_ranges(options: Salvage, outputs: [Path?]) -> List<SectorRange> {
+  // As many lists are parsed as were given, and no range in any of them is dropped.
+  claim if succeeds {
+    sectors.parse.calls.size == options.lost.size + options.lost_file.size
+  }
+
+  claim if succeeds {
+    every sectors.parse(_) returned parsed {
+      every range in parsed { result.has(range) }
+    }
+  }
+
   var ranges = options.lost.flat_map(list => sectors.parse(list))
   for file in options.lost_file {
     ranges.append(sectors.parse(open_input(file.path(), outputs).read_all().utf8_lossy()))
@@ -92,6 +103,14 @@ fn are_one_output(first: Path?, second: Path?) -> Bool {
 }
 
 fn salvage(input: Path?, output: Path?, map: Path?, options: Salvage) -> u8 {
+  claim before commands.salvage(_, _, _, given) {
+    any lost_ranges(_, _) returned ranges {
+      every frame: Int {
+        given.lost.lists(frame) == sectors.is_listed(ranges, options.sector_size, frame)
+      }
+    }
+  }
+
   if are_one_output(output, map) { fail one_output }
 
   lost = LostSectors(lost_ranges(options, [output, map]), options.sector_size)
@@ -103,6 +122,12 @@ fn salvage(input: Path?, output: Path?, map: Path?, options: Salvage) -> u8 {
 }
 
 fn run(command: Command) -> u8 {
+  claim before commands.pack(_, _, limit) {
+    command is :pack(_, _, options) and limit == options.chain_limit
+  }
+
+  claim never uses packer.Packer.add except [commands.pack_batches]
+
   match command {
     :pack(input, output, options) => {
       var reader = open_input(input.path(), [output.path()])
