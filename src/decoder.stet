@@ -126,6 +126,7 @@ pub fn Decoder.add<E>(
   write: fn([u8]) fails E,
 ) -> List<Hole> {
   require number >= @next_number, payload.size == payload_size
+  require number < 1 << 54  // A later frame would start past 8 EiB, which no offset can express.
   proved require @is_sound()
   spec frame = Contents {
     file_id: marker.file_id,
@@ -143,6 +144,7 @@ pub fn Decoder.add<E>(
   }
 
   claim if fails Refusal(_) { not (old self).can_take(number, frame) }
+  claim never panics
 
   if @file_id is some(expected) and expected != marker.file_id {
     fail Refusal.mixed(number, expected, marker.file_id)

@@ -88,6 +88,8 @@ pub fn Window.add_payload(edit self, payload: [u8]) -> List<Run>? {
   require payload.size == payload_size
   claim @continues(old self, @end - @start)
 
+  claim never panics
+
   // It refuses only what it has to, and adds a byte for each source.
   claim (result is not none) == are_in_reach(payload_sources(payload, 0), (old self).reach())
   claim if result is not none {
