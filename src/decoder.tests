@@ -43,3 +43,10 @@ test "a good checksum doesn't excuse impossible contents" {
   expect unpacked(first + forged_frame(1, 2, [0x01, 3, 0], is_last: true)) fails :impossible(1)
   expect unpacked(first + forged_frame(1, each(1, 3), [], is_last: true)) fails :impossible(1)
 }
+
+test "a frame that would end past the last position is refused" {
+  var decoder = Decoder { window: Window(), position: (1 << 48) - 3 }
+  decoder.add_whole(forged_frame(0, (1 << 48) - 3, [0x20, 'a', 'b'], is_last: false), _ => {})
+  last = forged_frame(1, (1 << 48) - 1, [0x10, 'c'], is_last: true)
+  expect decoder.add_whole(last, _ => {}) fails :impossible(1)
+}

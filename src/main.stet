@@ -111,6 +111,10 @@ fn salvage(input: Path?, output: Path?, map: Path?, options: Salvage) -> u8 {
     }
   }
 
+  claim if succeeds {
+    last Salvager.has_holes returned has_holes and (result == 0) == not has_holes
+  }
+
   if are_one_output(output, map) { fail one_output }
 
   lost = LostSectors(lost_ranges(options, [output, map]), options.sector_size)

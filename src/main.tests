@@ -132,6 +132,15 @@ test "every list counts, however many there are" with scenarios {
   })
 }
 
+test "salvage exits with 1 for any hole, even if nothing was copied from it" with scenarios {
+  image = samples.packed(original, chain_limit: 0)
+  with_tool(() => {
+    expect run_command("salvage - out map -l 1", input: image).exit_code == 1
+    expect read_file("map") == "# start size cause\n{model.salvaged(image, [1]).map}"
+    expect not contents("map").contains("copied")
+  })
+}
+
 test "a salvage, worked by hand" with scenarios {
   image = concat([
     samples.forged_frame(0, 0, [0x30, 'a', 'b', 'c'], is_last: false),
@@ -173,6 +182,17 @@ test "a mix of two files is refused until one is chosen" with scenarios {
     expect read_file("out") is none and read_file("map") is none
     expect run_command("salvage - out map --id aaaa0001", input: image).exit_code == 1
     expect_salvaged([0])
+  })
+}
+
+test "an impossible frame stops salvage until its sector is listed" with scenarios {
+  image = concat([packed[..512], samples.forged_frame(1, 7, [], is_last: false), packed[1024..]])
+  with_tool(() => {
+    message = "the frame at byte 512 has a good checksum, but impossible contents"
+    expect run_command("salvage - out map", input: image)
+      == failure(3, "can't decode the input: {message}")
+    expect run_command("salvage - out map -l 1", input: image).exit_code == 1
+    expect_salvaged([1])
   })
 }
 

@@ -3,7 +3,24 @@ fn pairs(text: Str) -> List<(Int, Int)> { parse(text).map(range => (range.first,
 test "numbers and ranges, between commas, spaces and lines" {
   expect pairs("3,17-20, 0 5-5") == [(3, 3), (17, 20), (0, 0), (5, 5)]
   expect pairs("# from the imager\r\n7\r\n\n  9 # and not 10\n") == [(7, 7), (9, 9)]
+  expect pairs("1 # not 2 # or 3\n4#5") == [(1, 1), (4, 4)]
   expect pairs("").is_empty()
+}
+
+test "any list reads back, however it's laid out" (listed: List<(SectorRange, u8)>) {
+  gaps: [Str] = [",", " ", "\t", "\n", "\r\n", ", ", "\n\n", " # 1-9, # 10\n"]
+  var text = ""
+  for (range, gap) in listed {
+    text.add(if range.first == range.last { "{range.first}" } else { "{range.first}-{range.last}" })
+    text.add(gaps[Int(gap) % gaps.size])
+  }
+
+  expect parse(text) == listed.map(((range, _)) => range)
+}
+
+test "a long list is read to its end" {
+  numbers = List.filled_by(70_000, i => i)
+  expect pairs(numbers.map(i => "{i}").join(each("\n", ","))) == numbers.map(i => (i, i))
 }
 
 test "anything else is refused" {

@@ -37,6 +37,10 @@ expect_text err 'would overwrite an input'
 expect_exit 2 sh -c '"$PROGRAM" pack - - < in >> in'
 expect_text err 'would overwrite an input'
 seq 1 50000 | cmp - in
+cp packed image
+expect_exit 2 "$PROGRAM" salvage - data image < image
+expect_text err 'would overwrite an input'
+cmp packed image
 
 # The map never replaces the data or gets mixed into it, whatever names they go by.
 for outputs in '- /dev/stdout' '/dev/stdout -' '- out' 'out -'; do
@@ -70,6 +74,9 @@ for stream in - /dev/stdout /dev/fd/3; do
   test -s out || test -s partial
   test "$(cat map)" = "# salvage didn't finish"
 done
+cp other map
+expect_exit 3 sh -c '"$PROGRAM" salvage mixed /dev/stdout map >> partial'
+test "$(cat map)" = "# salvage didn't finish"
 
 # A file that the map is only appended to isn't an old map.
 echo earlier > log
