@@ -50,7 +50,6 @@ fn pack_batches(
       packer.output == output.bytes,
       packer.file_id == file_id,
       packer.chain_limit == chain_limit
-    invariant input.name == old input.name, input.end == old input.end
     invariant every original: List<u8> {
       if reads(old input, original) {
         input.position() == packer.input.size and packer.input.is_prefix_of(original)
@@ -59,10 +58,6 @@ fn pack_batches(
 
     output.send(packer.add(input.buffered()[..batch_size], is_last: false), write)
     input.skip(batch_size)
-  }
-
-  prove every original: List<u8> {
-    if reads(old input, original) { packer.input + input.buffered() == original }
   }
 
   output.send(packer.add(input.buffered(), is_last: true), write)

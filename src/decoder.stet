@@ -199,9 +199,8 @@ fn fill_gap<E>(
 
   var done: Size = 0
   while done < gap {
+    // The window always ends with the part of the gap that has been written.
     invariant done <= gap, holds_latest(latest, earlier + lost_sources(done))
-    invariant output.bytes.size == old output.bytes.size + done,
-      (old output.bytes).is_prefix_of(output.bytes)
 
     count = min(gap - done, max_span)
     spec before = latest

@@ -111,13 +111,7 @@ pub fn HoleMap.add_all<E>(edit self, found: [Hole], write: fn([u8]) fails E) {
       == old @lost_bytes + old @copied_bytes + found.sum(hole => hole.size)
   }
 
-  for i, hole in found {
-    invariant every at: Int {
-      is_in_hole(@holes(), at) == (is_in_hole((old self).holes(), at) or is_in_hole(found[..i], at))
-    }
-
-    @add(hole, write)
-  }
+  for hole in found { @add(hole, write) }
 }
 
 // Returns the rest of the map. If the file's last frame is gone, then so is the original's size,

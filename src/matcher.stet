@@ -24,7 +24,6 @@ pub simd fn tokenize(input: [u8], chain_limit: u8) -> List<Payload> {
     invariant writer.is_between_tokens(),
       writer.sources().size == literals_start,
       literals_start <= at
-    invariant chains.limit == chain_limit, chains.depths.size == input.size
     invariant spells(writer.sources(), input, 0), are_counted(writer.sources(), chains.depths)
 
     word = input.load_le64(at)

@@ -52,7 +52,6 @@ pub proof fn recovered_bytes_are_original(
   claim if salvager.decoder.has_ended { data.size == original.size }
   claim if not salvager.has_holes() { data == original }
 
-  believed_frames_are_own(salvager, file)
   decoder_is_truthful(salvager.decoder, file, original, file_id, limit)
 }
 
@@ -119,7 +118,6 @@ pub proof fn own_frames_are_taken(
     contents_of(frame_at(file, salvager.image.size)),
   )
 
-  believed_frames_are_own(salvager, file)
   decoder_takes_own_frame(salvager.decoder, file, original, file_id, limit, salvager.image.size)
 }
 

@@ -75,7 +75,6 @@ pub fn Writer.add_literals(edit self, literals: [u8]) {
 
   var rest = literals
   while not rest.is_empty() {
-    invariant @is_between_tokens()
     invariant @sources() + literal_sources(rest) == (old self).sources() + literal_sources(literals)
 
     rest = @put_some_literals(rest)
@@ -93,7 +92,6 @@ pub inline fn Writer.add_copy(edit self, literals: [u8], reference: BackReferenc
 
   var rest = literals
   while rest.size > max_literals or token_size(rest.size, reference) > payload_size - @used {
-    invariant @is_between_tokens()
     invariant @sources() + literal_sources(rest) == (old self).sources() + literal_sources(literals)
 
     rest = @put_some_literals(rest)

@@ -14,12 +14,10 @@ proof fn gap_is_held(before: Window, after: Window, earlier: [Source], filled: I
   claim holds_latest(after, earlier + lost_sources(filled + count))
 
   spec sources = earlier + lost_sources(filled)
-  prove earlier + lost_sources(filled + count) == sources + lost_sources(count)
   prove every distance in count + 1..=max_distance {
     after.recent(distance)
       == value_of(sources + lost_sources(count), sources.size + count - distance)
   } by {
-    prove after.recent(distance - count + count) == before.recent(distance - count)
     format.later_sources_are_ignored(sources, lost_sources(count), sources.size + count - distance)
   }
 }
@@ -55,14 +53,11 @@ proof fn byte_is_held(before: Window, after: Window, earlier: [Source], payload:
   claim after.recent(end - at) == value_of(earlier + sources, at)
 
   if at < earlier.size {
-    prove after.recent(earlier.size - at + sources.size) == before.recent(earlier.size - at)
     format.later_sources_are_ignored(earlier, sources, at)
   } else {
     tokens.origin_is_source(payload, 0, at - earlier.size)
     if sources[at - earlier.size] is :copied(distance, _) {
-      if at - distance < earlier.size {
-        format.later_sources_are_ignored(earlier, sources, at - distance)
-      } else {
+      if at - distance >= earlier.size {
         byte_is_held(before, after, earlier, payload, at - distance)
       }
     }

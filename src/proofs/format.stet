@@ -43,10 +43,7 @@ proof fn later_frames_are_ignored(file: [u8], more: [u8], count: Int) {
   decreases count
   claim file_sources(file + more, count) == file_sources(file, count)
 
-  if count > 0 {
-    later_frames_are_ignored(file, more, count - 1)
-    prove frame_at(file + more, count - 1) == frame_at(file, count - 1)
-  }
+  if count > 0 { later_frames_are_ignored(file, more, count - 1) }
 }
 
 pub proof fn one_more_frame(file: [u8], frame: [u8], file_id: Int) {
@@ -62,12 +59,6 @@ pub proof fn one_more_frame(file: [u8], frame: [u8], file_id: Int) {
   } by {
     later_frames_are_ignored(file, frame, count)
   }
-
-  prove every number in 0..file.size / 512 {
-    frame_at(file + frame, number) == frame_at(file, number)
-  }
-
-  prove frame_at(file + frame, file.size / 512) == frame
 }
 
 pub proof fn later_sources_are_ignored(sources: [Source], more: [Source], at: Int) {

@@ -44,10 +44,7 @@ proof fn placing_keeps_positions(file: [u8], file_id: Int, frames: [Contents?], 
     == placed + lost_sources(file_sources(file, count).size - placed.size)
   claim if is_left(frames, count - 1) { placed.size == file_sources(file, count).size }
 
-  if count > 0 {
-    placing_keeps_positions(file, file_id, frames, count - 1)
-    if count <= frames.size { prove frames[..count][..count - 1] == frames[..count - 1] }
-  }
+  if count > 0 { placing_keeps_positions(file, file_id, frames, count - 1) }
 }
 
 proof fn surviving_source(file: [u8], frames: [Contents?], count: Int, at: Int) {
@@ -111,10 +108,8 @@ pub proof fn decoder_is_truthful(
 
   claim if decoder.has_ended and decoder.holes.size == 0 { decoder.output.bytes == original }
 
-  prove decoder.frames.size <= file.size / 512
   placing_keeps_positions(file, file_id, decoder.frames, file.size / 512)
   spec placed = placed_sources(decoder.frames)
-  prove surviving == placed + lost_sources(original.size - placed.size)
   prove every at in 0..placed.size { value_of(surviving, at) == value_of(placed, at) } by {
     format.later_sources_are_ignored(placed, lost_sources(original.size - placed.size), at)
   }
@@ -147,13 +142,8 @@ pub proof fn decoder_takes_own_frame(
   claim decoder.can_take(number, contents_of(frame_at(file, number)))
 
   placing_keeps_positions(file, file_id, decoder.frames, decoder.frames.size)
-  prove decoder.position == file_sources(file, decoder.frames.size).size
   spans_are_bounded(file, decoder.frames.size, number)
   sources_only_grow(file, number + 1, file.size / 512)
-  spec start = file_sources(file, number).size
-  prove every i, source in frame_sources(frame_at(file, number)) {
-    source == file_sources(file, file.size / 512)[start + i]
-  }
 }
 
 proof fn spans_are_bounded(file: [u8], fewer: Int, more: Int) {
@@ -229,12 +219,8 @@ proof fn whole_image_is_file(decoder: Decoder, image: [u8], packing: Packing) {
     decoder.frames.size * 512 == image.size
   claim image == packing.file, decoder.output.bytes == packing.original
 
-  prove are_from(decoder.frames, packing.file)
-
   decoder_is_truthful(decoder, packing.file, packing.original, packing.file_id, packing.limit)
-  prove image.size == packing.file.size
   prove every at in 0..image.size { image[at] == packing.file[at] } by {
     prove frame_at(image, at / 512) == frame_at(packing.file, at / 512)
-    prove frame_at(image, at / 512)[at % 512] == image[at]
   }
 }

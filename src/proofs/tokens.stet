@@ -20,7 +20,6 @@ proof fn one_more_token(before: [u8], after: [u8], from: Int, end: Int) {
 
   if from < end {
     token = token_at(before, from)
-    prove token.next <= end
     prove token_at(after, from) == token
     prove after[token.first_literal..token.first_literal + token.count]
       == before[token.first_literal..token.first_literal + token.count]
@@ -42,11 +41,6 @@ proof fn token_is_added(before: Writer, after: Writer, literals: [u8], distance:
     == before.sources() + literal_sources(literals) + copy_sources(distance, length)
 
   one_more_token(before.current.bytes, after.current.bytes, 0, before.used)
-  token = token_at(after.current.bytes, before.used)
-  prove after.current.bytes[token.first_literal..token.first_literal + token.count] == literals
-  prove payload_sources(after.current.bytes, after.used).size == 0
-  prove payload_sources(after.current.bytes, before.used)
-    == literal_sources(literals) + copy_sources(distance, length)
 }
 
 spec fn has_token(
@@ -69,8 +63,6 @@ pub proof fn one_more_payload(payloads: [Payload], at: Int) {
   require 0 <= at < payloads.size
   claim all_sources(payloads[..at + 1]) == all_sources(payloads[..at]) + payloads[at].sources()
   claim all_sources(payloads[..at + 1]).size <= all_sources(payloads).size
-
-  flat_map_join(payloads[..at + 1], payloads[at + 1..], payload => payload.sources())
 }
 
 // What has to be true of the token at `from`, if the sources before it are in reach.
@@ -84,13 +76,6 @@ proof fn next_token_is_in_reach(payload: [u8], from: Int, done: [Source], histor
     are_in_reach(done + format.token_sources(payload, token), history)
   } else {
     not are_in_reach(done + payload_sources(payload, from), history)
-  }
-
-  if token.next > payload.size {
-    prove (done + payload_sources(payload, from))[done.size] is :malformed
-  } else if token.length > 0 {
-    prove (done + payload_sources(payload, from))[done.size + token.count]
-      == :copied(token.distance, token.distance <= 0)
   }
 }
 
