@@ -22,6 +22,8 @@ spec fn reads(start: io.Reader, contents: [u8]) -> Bool {
 }
 
 pub fn pack(edit input: io.Reader, out: Path?, chain_limit: u8) {
+  claim if succeeds { pack_batches returned _ }
+  claim never uses io.Reader.fill except [pack_batches]
   claim before pack_batches(_, id, limit, _) {
     limit == chain_limit
       and any Random.below(choices) returned drawn { choices == 1 << 32 and drawn == id }
@@ -65,6 +67,9 @@ fn pack_batches(
 }
 
 pub fn unpack(edit input: io.Reader, out: Path?) {
+  claim if succeeds { unpack_frames returned _ }
+  claim never uses io.Reader.fill except [unpack_frames]
+
   io.save_or_print(out, write => { _ = unpack_frames(edit input, write) })
 }
 
@@ -119,6 +124,12 @@ fn unpack_frames(edit input: io.Reader, write: fn([u8]) fails io.Error) -> Trans
 // withdrawn before the data is saved, and the new map only gets its last line after that.
 pub fn salvage(edit input: io.Reader, out: Path?, map: Path?, edit salvager: Salvager) {
   proved require salvager.is_sound(), salvager.image.size == 0
+  claim if succeeds {
+    salvage_frames returned _ and salvager.is_sound() and salvager.has_settings_of(old salvager)
+  }
+
+  claim never uses io.Reader.fill except [salvage_frames]
+  claim never uses Salvager.add except [salvage_frames]
 
   old_map = if map is some(path) { io.stat(path) } else { none }
   is_streamed = may_be_stream(out)

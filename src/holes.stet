@@ -28,8 +28,8 @@ pub spec fn hole_lines(holes: [Hole]) -> [u8] {
   )
 }
 
-pub spec fn last_lines(size: Int, is_whole_size: Bool) -> [u8] {
-  if is_whole_size {
+pub spec fn last_lines(size: Int, is_size_known: Bool) -> [u8] {
+  if is_size_known {
     "end " + signed_decimal(size) + "\n"
   } else {
     signed_decimal(size) + " ? lost\nend ?\n"

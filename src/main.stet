@@ -111,6 +111,14 @@ fn salvage(input: Path?, output: Path?, map: Path?, options: Salvage) -> u8 {
     }
   }
 
+  claim before commands.salvage(_, _, _, given) {
+    if options.id is none {
+      given.only_id is none
+    } else {
+      any parse_id(_) returned id { given.only_id == id }
+    }
+  }
+
   claim if succeeds {
     last Salvager.has_holes returned has_holes and (result == 0) == not has_holes
   }

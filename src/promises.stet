@@ -1,8 +1,9 @@
-// The brief's promises, from end to end. `Packer.add` claims to write a file that `is_packed`, and
-// these say what salvage makes of such a file, whatever has happened to it. None of this is built.
+// The brief's promises, from end to end. In commands.stet, pack claims to write a file that
+// `is_packed`, and salvage to leave a salvager that `is_sound` and was given all of its input.
+// These say what such a salvager has made of such a file. None of this is built.
 import ./decoder { Decoder }
 import ./format {
-  Contents, Packing, Source, is_intact, contents_of, file_sources, frame_at, frame_sources, id_of,
+  Contents, Packing, Source, contents_of, file_sources, frame_at, frame_sources, id_of, is_intact,
   is_packed, lost_sources, payload_sources, placed_sources, value_of,
 }
 import ./holes { is_in_hole }

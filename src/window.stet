@@ -86,17 +86,14 @@ pub fn Window.add_unknown(edit self, count: Size) {
 // nothing and returns none if the payload is malformed.
 pub fn Window.add_payload(edit self, payload: [u8]) -> List<Run>? {
   require payload.size == payload_size
-  claim @continues(old self, @end - @start)
-
   claim never panics
+  claim @continues(old self, @end - @start), @has_decoded(old self, payload, @end - @start)
 
   // It refuses only what it has to, and adds a byte for each source.
   claim (result is not none) == are_in_reach(payload_sources(payload, 0), (old self).reach())
   claim if result is not none {
     @end - @start == payload_sources(payload, 0).size <= max_span
   }
-
-  claim @has_decoded(old self, payload, @end - @start)
 
   // The runs cover the unknown bytes, and no others.
   claim if result is some(runs) {
