@@ -42,6 +42,17 @@ expect_exit 2 "$PROGRAM" salvage - data image < image
 expect_text err 'would overwrite an input'
 cmp packed image
 
+# So is standard input that's open for writing too, or that has been partly read.
+expect_exit 2 "$PROGRAM" pack - in <> in
+expect_text err 'would overwrite an input'
+seq 1 50000 | cmp - in
+{ echo header; cat packed; } | tee image > backup
+{ read -r _; expect_exit 2 "$PROGRAM" salvage - image map; } < image
+expect_text err 'would overwrite an input'
+{ read -r _; expect_exit 0 "$PROGRAM" salvage - data map; } < image
+cmp backup image
+cmp in data
+
 # The map never replaces the data or gets mixed into it, whatever names they go by.
 for outputs in '- /dev/stdout' '/dev/stdout -' '- out' 'out -'; do
   expect_exit 2 "$PROGRAM" salvage packed $outputs
