@@ -1,0 +1,41 @@
+#!/bin/sh
+# Tries every command of $PROGRAM with one file as both an input and an output, by every way of
+# naming each. The command has to refuse, and leave the file as it was.
+set -eu
+
+seq 1 5000 | "$PROGRAM" pack - packed
+echo '# no sectors' > list
+touch file
+ln file hard
+ln -s file soft
+
+skip_a_byte() {
+  dd bs=1 count=1 of=/dev/null 2> /dev/null
+  "$@"
+}
+
+failures=0
+for command in 'pack IN OUT' 'unpack IN OUT' 'salvage IN OUT map' 'salvage IN data OUT' \
+  'salvage packed OUT map --lost-file IN' 'salvage packed data OUT --lost-file IN'; do
+  case $command in *--lost-file*) contents=list ;; *) contents=packed ;; esac
+  for input in file soft hard '- < file' '- <> file' '/dev/stdin < file' '/dev/fd/4 4< file'; do
+    case "$contents $input" in 'list -'*) continue ;; esac  # A list can't be a dash.
+    for output in ./file soft hard '- >> file' '- 1<> file' '/dev/stdout >> file' \
+      '/dev/fd/3 3<> file'; do
+      for wrapper in '' skip_a_byte; do
+        cat "$contents" > file
+        ln -f file hard
+        line="$wrapper \"\$PROGRAM\" $(echo "$command" | sed "s|IN|$input|; s|OUT|$output|")"
+        code=0
+        eval "$line" < /dev/null 2> err || code=$?
+        if [ "$code" != 2 ] || ! grep -q 'would overwrite an input' err \
+          || ! cmp -s "$contents" file; then
+          echo "wasn't refused: $line"
+          failures=$((failures + 1))
+        fi
+      done
+    done
+  done
+done
+
+test "$failures" = 0
