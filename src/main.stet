@@ -42,16 +42,22 @@ const exit_refused: u8 = 3
 
 // Opens an input, unless writing one of the outputs would replace it. None is a standard stream.
 fn open_input(path: Path?, outputs: [Path?]) -> io.Reader {
-  source = if path is some(named) {
-    io.stat(named)
-  } else {
-    redirected = io.open_stdin() else return io.stdin()
-    refuse_to_replace(redirected.stat(), outputs)
-    return redirected.into_reader()
+  if path is some(named) {
+    if io.stat(named) is some(stat) { refuse_to_replace(stat, outputs) }
+    return io.reader(named)
   }
 
-  if source is some(stat) { refuse_to_replace(stat, outputs) }
-  io.reader_or_stdin(path)
+  if io.open_stdin() is some(file) {
+    refuse_to_replace(file.stat(), outputs)
+    return file.into_reader()
+  }
+
+  // It may still be a file, which was partly read or is open for writing too.
+  if io.stat("/dev/stdin") is some(stat) and stat.kind is :file | :block_device {
+    refuse_to_replace(stat, outputs)
+  }
+
+  io.stdin()
 }
 
 fn refuse_to_replace(input: io.Stat, outputs: [Path?]) {
