@@ -94,5 +94,9 @@ echo earlier > log
 "$PROGRAM" salvage packed /dev/null /dev/stdout --lost-file list >> log 2> err || test $? = 1
 { echo earlier; cat other; } | cmp - log
 
+# The summary stays out of the data, even if standard error follows standard output, as nohup has it.
+expect_exit 0 sh -c '"$PROGRAM" salvage packed - map 2>&1'
+seq 1 400000 | cmp - out
+
 expect_exit 0 "$PROGRAM" --help
 expect_text out usage
