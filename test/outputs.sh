@@ -1,0 +1,48 @@
+#!/bin/sh
+# Sends salvage's data and its map to files by every route, with standard error on either or on
+# neither. Each file has to get exactly what it gets by its plain name.
+set -eu
+
+seq 1 400000 | "$PROGRAM" pack - packed
+seq 0 3 3000 > list
+"$PROGRAM" salvage packed data.expected map.expected --lost-file list 2> err || test $? = 1
+
+# This is refused after a megabyte has been decoded.
+{ head -c 1024000 packed; seq 1 400000 | "$PROGRAM" pack - - | tail -c +1024001; } > mixed
+
+failures=0
+fail() {
+  echo "$1: $line"
+  failures=$((failures + 1))
+}
+
+# Runs salvage on an image, with one of its outputs sent by $route, and the other by its name.
+salvage() {
+  operand=$(echo "$route" | sed "s|FILE|$file|g")
+  if [ "$file" = data ]; then outputs="$operand map"; else outputs="data $operand"; fi
+  line="\"\$PROGRAM\" salvage $1 $outputs --lost-file list"
+  code=0
+  eval "$line" 2> err || code=$?
+}
+
+for file in data map; do
+  for route in 'FILE' '- > FILE' '- >> FILE' '/dev/stdout > FILE' '/dev/stdout >> FILE' \
+    '- > FILE 2>&1' '- >> FILE 2>&1' '- > FILE 2> FILE' '/dev/stderr 2> FILE' \
+    '/dev/stderr 2>> FILE' '/dev/fd/3 3> FILE' '/dev/fd/3 3> FILE 2>&3' '/dev/fd/3 3> FILE 2> FILE'; do
+    case $route in *'>>'*) echo earlier > kept ;; *) : > kept ;; esac
+    echo earlier | tee data > map
+    salvage packed
+    test "$code" = 1 || fail "the exit code is $code"
+    cat kept "$file.expected" | cmp -s - "$file" || fail "the $file is wrong"
+
+    # The old map has to be withdrawn, unless the old data is still there.
+    test "$file" = data || continue
+    cp data.expected data
+    cp map.expected map
+    salvage mixed
+    test "$code" = 3 || fail "the exit code is $code"
+    cmp -s data data.expected || ! grep -q '^end' map || fail "the old map is beside new data"
+  done
+done
+
+test "$failures" = 0
