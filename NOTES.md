@@ -34,5 +34,7 @@
 - Salvage replaces an old map with "# salvage didn't finish" before any new data can be seen. If the
   output is a stream or an empty file, that's at the start, so even a refused input withdraws it.
 - Standard output counts as an output, so it can't be redirected to an input, even to append.
+- Salvage prints no summary if standard error leads to the same file or pipe as the data or the map.
+  An error's message always goes to standard error, wherever that has been sent.
 - The data and the map can't go to one file or pipe, even by way of standard output. If two new
   names only turn out to be one file once the data is saved, salvage keeps that and exits with 2.

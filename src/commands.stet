@@ -193,22 +193,31 @@ fn salvage_frames(
 fn may_be_stream(output: Path?) -> Bool {
   path = output else return true
   stat = io.stat(path) else return false
-  stat.kind is not :file or stat.size == 0 or is_standard_output(stat)
+  is_stream(stat) or stat.size == 0
 }
 
-// Whether standard output leads to this file or pipe. A terminal or /dev/null doesn't count, since
-// it holds nothing that could be spoiled.
-pub fn is_standard_output(stat: io.Stat) -> Bool {
-  stat.kind is not :char_device and io.stat("/dev/stdout") is some(own) and own.is_same_file(stat)
+fn is_stream(stat: io.Stat) -> Bool {
+  stat.kind is not :file or is_standard_output(stat) or is_standard_error(stat)
 }
 
-// A file that has changed since the run began is a stream, such as /dev/stderr, with the new map.
+pub fn is_standard_output(stat: io.Stat) -> Bool { leads_to("/dev/stdout", stat) }
+fn is_standard_error(stat: io.Stat) -> Bool { leads_to("/dev/stderr", stat) }
+
+// Whether a message would end up among this output's bytes.
+pub fn gets_messages(output: Path?) -> Bool {
+  io.stat(output else "/dev/stdout") is some(stat) and is_standard_error(stat)
+}
+
+// Whether a stream leads to this file or pipe. A terminal or /dev/null doesn't count, since it
+// holds nothing that could be spoiled.
+fn leads_to(stream: Path, stat: io.Stat) -> Bool {
+  stat.kind is not :char_device and io.stat(stream) is some(own) and own.is_same_file(stat)
+}
+
+// A file that has changed since the run began is a stream, such as /dev/fd/3, with the new map.
 fn withdraw(map: Path?, before: io.Stat?) {
   (some(path), some(stat)) = (map, before) else return
-  if stat.kind is :file
-      and stat.size > 0
-      and io.stat(path) == stat
-      and not is_standard_output(stat) {
+  if not is_stream(stat) and stat.size > 0 and io.stat(path) == stat {
     io.save(path, holes.withdrawn)
   }
 }

@@ -2,7 +2,7 @@
 import cli
 import io
 import system
-import ./commands { Misuse, is_standard_output, one_output }
+import ./commands { Misuse, gets_messages, is_standard_output, one_output }
 import ./decoder { Refusal }
 import ./packer { TooLarge }
 import ./salvager { Salvager }
@@ -134,8 +134,12 @@ fn salvage(input: Path?, output: Path?, map: Path?, options: Salvage) -> u8 {
   lost = LostSectors(lost_ranges(options, [output, map]), options.sector_size)
   var salvager = Salvager(lost, options.id.map(id => parse_id(id)))
   var reader = open_input(input, [output, map])
+  is_quiet = gets_messages(output) or gets_messages(map)
   commands.salvage(edit reader, output, map, edit salvager)
-  for line in salvager.summary().lines() { io.print_error("flotsam: {line}") }
+  if not is_quiet {
+    for line in salvager.summary().lines() { io.print_error("flotsam: {line}") }
+  }
+
   if salvager.has_holes() { exit_holes } else { 0 }
 }
 
