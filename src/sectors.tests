@@ -7,6 +7,10 @@ test "numbers and ranges, between commas, spaces and lines" {
   expect pairs("").is_empty()
 }
 
+test "a comment ends with its line, even if that's a lone carriage return" {
+  expect pairs("# from the imager\r3\r4 # and\r5") == [(3, 3), (4, 4), (5, 5)]
+}
+
 test "any list reads back, however it's laid out" (listed: List<(SectorRange, u8)>) {
   gaps: [Str] = [",", " ", "\t", "\n", "\r\n", ", ", "\n\n", " # 1-9, # 10\n"]
   var text = ""
