@@ -12,7 +12,11 @@ test "a comment ends with its line, even if that's a lone carriage return" {
 }
 
 test "any list reads back, however it's laid out" (listed: List<(SectorRange, u8)>) {
-  gaps: [Str] = [",", " ", "\t", "\n", "\r\n", ", ", "\n\n", " # 1-9, # 10\n"]
+  var gaps: List<Text> = [",", " ", "\t", ", "]
+  for ending in ["\n", "\r\n", "\r", "\n\n", "\n\r"] {
+    for comment in ["", "#", " # 1-9, # 10", "{ending}# words"] { gaps.push("{comment}{ending}") }
+  }
+
   var text = ""
   for (range, gap) in listed {
     text.add(if range.first == range.last { "{range.first}" } else { "{range.first}-{range.last}" })
