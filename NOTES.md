@@ -20,6 +20,8 @@
 - Packing the same input twice gives different bytes, because each packed file has a random id.
 - A packed file is a whole number of 512-byte frames, so even an empty input takes 512 bytes.
 - The chain limit is from 0 to 255, and an input is smaller than 256 TiB.
+- A list has decimal numbers and ranges, between commas, spaces or lines. `#` starts a comment, which
+  ends at the next LF or CR.
 - A frame is lost whole if any of it is damaged, missing or in a listed sector.
 - A frame only counts at its own place in the file. If an image leaves a bad sector out, and doesn't
   fill it in, all that follows is lost.

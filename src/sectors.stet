@@ -7,12 +7,13 @@ pub data SectorRange { first: Int, last: Int } where 0 <= first <= last
 
 pub data BadSector { item: Text }
 
-const separators = ascii_set(", \t\r")
+const line_endings = ascii_set("\n\r")
+const separators = ascii_set(", \t")
 
 // Reads numbers and ranges such as "3,17-20", between commas, spaces or lines. # starts a comment.
 pub fn parse(text: Str) -> List<SectorRange> fails BadSector {
   var ranges = List<SectorRange>()
-  for line in text.lines() {
+  for line in text.split_in(line_endings) {
     for item in line.cut('#').0.split_in(separators) {
       if not item.is_empty() { ranges.push(parse_range(item) else fail BadSector { item }) }
     }
