@@ -185,6 +185,17 @@ test "a mix of two files is refused until one is chosen" with scenarios {
   })
 }
 
+test "a mistyped id isn't reported as damage" with scenarios {
+  with_tool(() => {
+    expect run_command("salvage packed out map --id aaaa0002") == CommandResult {
+      exit_code: 1,
+      stderr: "flotsam: recovered 0 of 0 bytes\n"
+        + "flotsam: no intact frame has that id\n"
+        + "flotsam: left out {packed.size / 512} frames with another id, such as aaaa0001\n",
+    }
+  })
+}
+
 test "an impossible frame stops salvage until its sector is listed" with scenarios {
   image = concat([packed[..512], samples.forged_frame(1, 7, [], is_last: false), packed[1024..]])
   with_tool(() => {
