@@ -126,6 +126,47 @@ test "a sector of another version of the file is never taken for this one's" {
   expect salvaged(image, [number]) == model.salvaged(packed, [number])
 }
 
+type State = own | listed | broken | foreign
+
+test "the summary says what became of each frame" (states: List<State>) {
+  var image = List<List<u8>>(), ranges = List<SectorRange>()
+  for number, state in states {
+    marker = Marker { file_id: if state is :foreign { 2 } else { 1 }, position: 0, is_last: false }
+    var frame = copy frames.seal(number, marker, [0; frames.payload_size])[..]
+    if state is :broken { frame[99] = 1 }
+    if state is :listed { ranges.push(SectorRange { first: number, last: number }) }
+    image.push(frame)
+  }
+
+  var salvager = Salvager(LostSectors(ranges, frame_size), only_id: 1)
+  for frame in image {
+    salvager.add(frame, _ => {}, _ => {})
+  }
+
+  broken = states.count(state => state is :broken).with_noun("frame", "frames")
+  foreign = states.count(state => state is :foreign).with_noun("frame", "frames")
+  var expected = "recovered 0 of 0 bytes\n"
+  expected.add(
+    if states.has(:own) {
+      "the end is lost, so the original was longer than that\n"
+    } else if states.has(:foreign) {
+      "no intact frame has that id\n"
+    } else {
+      "no frame is intact, so this may not be a packed file\n"
+    }
+  )
+
+  if states.find(:broken) is some(first) {
+    expected.add("found damage that wasn't listed in {broken}, the first at byte {first * 512}\n")
+  }
+
+  if states.has(:foreign) {
+    expected.add("left out {foreign} with another id, such as 00000002\n")
+  }
+
+  expect salvager.summary() == expected
+}
+
 test "a short file that was written over the start doesn't hide the rest" {
   packed = samples.packed(samples.repetitive(9, 12_000), file_id: 1)
   image = samples.packed("short", file_id: 2) + copy packed[frame_size..]
