@@ -36,7 +36,7 @@ Refusal is Shown {
   }
 }
 
-fn id_text(file_id: u32) -> Text { codec.hex(file_id.be_bytes()) }
+pub fn id_text(file_id: u32) -> Text { codec.hex(file_id.be_bytes()) }
 
 // For proofs, `frames` has what it has decoded, with none for each frame that was skipped, and
 // `holes` has all that it has returned.

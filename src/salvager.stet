@@ -1,5 +1,5 @@
 // Decides which frames of a damaged file to believe, and decodes those.
-import ./decoder { Decoder, Refusal }
+import ./decoder { Decoder, Refusal, id_text }
 import ./format { contents_of, frame_at, id_of, is_intact }
 import ./frames { Marker, frame_size }
 import ./holes { HoleMap, hole_lines, is_in_hole, last_lines }
@@ -8,8 +8,10 @@ import ./sectors { LostSectors }
 // What became of the input's frames.
 data Tally {
   intact: Size = 0,
-  damaged: Size = 0,  // not listed, but failed their checksums or are another file's
+  damaged: Size = 0,  // not listed, but failed their checksums
   first_damaged: Size? = none,
+  foreign: Size = 0,  // intact, but with another id than the chosen one
+  foreign_id: u32? = none,
   has_trailing: Bool = false,  // whether any come after the file's last frame
 }
 
@@ -54,7 +56,7 @@ pub spec fn Salvager.has_settings_of(self, other: Salvager) -> Bool {
     and every number: Int { @lost.lists(number) == other.lost.lists(number) }
 }
 
-// With `only_id`, another file's frames count as damaged. Without it, nothing says which of two
+// With `only_id`, another file's frames count as lost. Without it, nothing says which of two
 // files is wanted, so a mix is refused.
 pub fn Salvager.new(take lost: LostSectors, only_id: u32?) -> Salvager {
   proved require lost.next_frame == 0
@@ -88,11 +90,15 @@ pub fn Salvager.add<E>(
   @frame_count += 1
   @image = proof_only(@image + [frame])
   is_listed = @lost.next_is_lost()
-  if not is_listed and frames.open(number, frame) is some((marker, payload)) and @wants(marker) {
+  opened = if is_listed { none } else { frames.open(number, frame) }
+  if opened is some((marker, payload)) and @wants(marker) {
     @map.add_all(@decoder.add(number, marker, payload, write_data), write_map)
     @tally.intact += 1
   } else if @decoder.has_ended {
     @tally.has_trailing = true
+  } else if opened is some((marker, _)) {
+    @tally.foreign += 1
+    @tally.foreign_id = marker.file_id
   } else if not is_listed {
     @tally.damaged += 1
     @tally.first_damaged = @tally.first_damaged else number
@@ -126,7 +132,9 @@ pub fn Salvager.summary(self) -> Text {
   }
 
   text.add("\n")
-  if @tally.intact == 0 {
+  if @tally.intact == 0 and @tally.foreign > 0 {
+    text.add("no intact frame has that id\n")
+  } else if @tally.intact == 0 {
     text.add("no frame is intact, so this may not be a packed file\n")
   } else if not @decoder.has_ended {
     text.add("the end is lost, so the original was longer than that\n")
@@ -137,6 +145,11 @@ pub fn Salvager.summary(self) -> Text {
     text.add(
       "found damage that wasn't listed in {count}, the first at byte {number * frame_size}\n"
     )
+  }
+
+  if @tally.foreign_id is some(id) {
+    count = @tally.foreign.with_noun("frame", "frames")
+    text.add("left out {count} with another id, such as {id_text(id)}\n")
   }
 
   if @tally.has_trailing { text.add("ignored what came after the file's end\n") }
