@@ -1,6 +1,7 @@
 // These tests run the real main on a simulated machine.
 import server/scenarios {
-  CommandResult, check_all_or_nothing, read_file, read_file_bytes, run_command, write_file,
+  CommandResult, check_all_or_nothing, check_concurrent, read_file, read_file_bytes, run_command,
+  write_file,
 }
 import ./holes
 import ./model
@@ -295,5 +296,11 @@ test "an old map is withdrawn before data is streamed, and kept if the old data 
     expect_salvaged([])
     expect run_command("salvage - - map", input: image).exit_code == 3
     expect read_file("map") == holes.withdrawn
+  })
+}
+
+test "two salvages at once leave the data and the map of the same one" with scenarios {
+  with_tool(() => {
+    check_concurrent("salvage packed out map", "salvage packed out map -l 1")
   })
 }
