@@ -3,6 +3,7 @@ import server/scenarios {
   CommandResult, check_all_or_nothing, check_concurrent, read_file, read_file_bytes, run_command,
   write_file,
 }
+import tasks
 import ./holes
 import ./model
 import ./samples
@@ -302,5 +303,24 @@ test "an old map is withdrawn before data is streamed, and kept if the old data 
 test "two salvages at once leave the data and the map of the same one" with scenarios {
   with_tool(() => {
     check_concurrent("salvage packed out map", "salvage packed out map -l 1")
+  })
+}
+
+test "whatever fails among several salvages, a finished map describes the data" with scenarios {
+  old_map = each<Str?>(none, "", holes.withdrawn, "# start size cause\nend 8\n")
+  with_tool(() => {
+    write_file("out", "old data")
+    if old_map is some(text) { write_file("map", text) }
+    results = simulate(() => tasks.map_index(3, i => run_command("salvage packed out map -l {i}")))
+
+    map = read_file("map") else ""
+    if map.ends_with("end 8\n") {
+      expect read_file("out") == "old data"
+    } else if map.contains("end") {
+      lost = [0, 1, 2].first_where(i => contents("out") == model.salvaged(packed, [i]).data)
+      expect_salvaged([lost else panic("the data is no run's")])
+    } else {
+      expect results.any(result => result.exit_code != 1)
+    }
   })
 }
