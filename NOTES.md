@@ -33,8 +33,12 @@
 - If no frame is intact, salvage writes an empty output and a map that's all hole, and exits with 1.
 - An output file is replaced whole or not at all. A stream may have had part of the data when a
   command fails.
-- Salvage replaces an old map with "# salvage didn't finish" before any new data can be seen. If the
-  output is a stream or an empty file, that's at the start, so even a refused input withdraws it.
+- Salvage replaces an old map with "# salvage didn't finish" before any new data can be seen, and
+  makes an empty one if there's none. If the output or the map is a stream or an empty file, that's
+  at the start, so even a refused input withdraws it.
+- From then on it holds a lock on the map, so salvages with one map take turns. One that has waited
+  a minute exits with 2. Nothing keeps runs apart if they share only the output, if the map is a
+  stream, or if its disk has no locks.
 - Standard output counts as an output, so it can't be redirected to an input, even to append.
 - Salvage prints no summary if standard error leads to the same file or pipe as the data or the map.
   An error's message always goes to standard error, wherever that has been sent.

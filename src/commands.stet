@@ -12,6 +12,9 @@ import ./transcripts { Transcript }
 // Enough segments to keep many cores busy.
 const batch_size = 16 * segment_size
 
+// The longest wait for another run's map. That run may be streaming to this one, and never finish.
+const max_wait = 1m
+
 pub data Misuse { message: LogLine }
 
 pub const one_output = Misuse { message: "the output and the map have to differ" }
@@ -121,7 +124,8 @@ fn unpack_frames(edit input: io.Reader, write: fn([u8]) fails io.Error) -> Trans
 }
 
 // An old map must never sit beside new data, where it would vouch for the wrong bytes. So it's
-// withdrawn before the data is saved, and the new map only gets its last line after that.
+// withdrawn before the data is saved, and the new map only gets its last line after that. In
+// between, the map is locked against other runs.
 pub fn salvage(edit input: io.Reader, out: Path?, map: Path?, edit salvager: Salvager) {
   proved require salvager.is_sound(), salvager.image.size == 0
   claim if succeeds {
@@ -131,22 +135,23 @@ pub fn salvage(edit input: io.Reader, out: Path?, map: Path?, edit salvager: Sal
   claim never uses io.Reader.fill except [salvage_frames]
   claim never uses Salvager.add except [salvage_frames]
 
-  old_map = if map is some(path) { io.stat(path) } else { none }
-  is_streamed = may_be_stream(out)
+  // A stream is written as the input is decoded, and a file only once that has succeeded.
+  is_streamed = may_be_stream(out) or may_be_stream(map)
+  var lock: io.File? = none
   io.save_or_print(map, write_map => {
+    if is_streamed { lock = withdraw(map) }
     write_map(holes.heading)
-
-    // A stream gets its data as it's decoded, and a file only once that has succeeded.
-    if is_streamed { withdraw(map, old_map) }
     io.save_or_print(out, write_data => {
       salvage_frames(edit input, edit salvager, write_data, write_map)
-      if not is_streamed { withdraw(map, old_map) }
+      if not is_streamed { lock = withdraw(map) }
     })
 
     // Two new names can turn out to be one file, as a link and its missing target do.
     if (out, map) is (some(a), some(b)) and io.is_same_file(a, b) { fail one_output }
     write_map(salvager.map_ending())
   })
+
+  _ = take lock
 }
 
 // The last frame is short if the input ends partway through it.
@@ -214,10 +219,23 @@ fn leads_to(stream: Path, stat: io.Stat) -> Bool {
   stat.kind is not :char_device and io.stat(stream) is some(own) and own.is_same_file(stat)
 }
 
-// A file that has changed since the run began is a stream, such as /dev/fd/3, with the new map.
-fn withdraw(map: Path?, before: io.Stat?) {
-  (some(path), some(stat)) = (map, before) else return
-  if not is_stream(stat) and stat.size > 0 and io.stat(path) == stat {
+// Leaves a map that vouches for nothing, and returns it locked, unless it's a stream. Nothing may
+// have been streamed to it yet.
+//
+// A run only replaces a map whose lock it holds. That puts a new file at the name, which isn't
+// locked, so this goes round until the file that it has locked is still there and is withdrawn.
+fn withdraw(map: Path?) -> io.File? {
+  path = try map
+  if io.stat(path) is some(stat) and is_stream(stat) { return none }
+  loop {
+    file = io.open_to_write(path)
+    file.lock(max_wait) catch io.Error { reason: :unsupported, .. } {}
+    if not (io.stat(path) is some(stat) and stat.is_same_file(file.stat())) { continue }
+    if vouches_for_nothing(file) { return file }
     io.save(path, holes.withdrawn)
   }
+}
+
+fn vouches_for_nothing(map: io.File) -> Bool {
+  map.size() <= holes.withdrawn.size and holes.withdrawn.bytes.starts_with(map.read_all())
 }

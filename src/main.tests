@@ -1,7 +1,7 @@
 // These tests run the real main on a simulated machine.
 import server/scenarios {
   CommandResult, check_all_or_nothing, check_concurrent, read_file, read_file_bytes, run_command,
-  write_file,
+  start_command, wait, write_file,
 }
 import tasks
 import ./holes
@@ -322,5 +322,21 @@ test "whatever fails among several salvages, a finished map describes the data" 
     } else {
       expect results.any(result => result.exit_code != 1)
     }
+  })
+}
+
+test "a salvage gives up on a map that another keeps locked, and changes nothing" with scenarios {
+  with_tool(() => {
+    write_file("out", "old data")
+    write_file("map", "")
+    first = start_command("salvage - out map -l 1")
+    first.type_bytes(packed)
+    wait(1s)
+    expect run_command("salvage packed out map") == failure(2, "\"map\": it's busy")
+    expect read_file("out") == "old data" and read_file("map") == ""
+
+    first.close_input()
+    expect first.wait_for_exit(1s) == 1
+    expect_salvaged([1])
   })
 }
