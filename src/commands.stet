@@ -8,12 +8,10 @@ import ./packer { Packer, segment_size }
 import ./promises { has_no_hidden_damage, has_read }
 import ./salvager { Salvager }
 import ./transcripts { Transcript }
+import ./destinations
 
 // Enough segments to keep many cores busy.
 const batch_size = 16 * segment_size
-
-// The longest wait for another run's map. That run may be streaming to this one, and never finish.
-const max_wait = 1m
 
 pub data Misuse { message: LogLine }
 
@@ -136,14 +134,14 @@ pub fn salvage(edit input: io.Reader, out: Path?, map: Path?, edit salvager: Sal
   claim never uses Salvager.add except [salvage_frames]
 
   // A stream is written as the input is decoded, and a file only once that has succeeded.
-  is_streamed = may_be_stream(out) or may_be_stream(map)
+  is_streamed = destinations.may_be_stream(out) or destinations.may_be_stream(map)
   var lock: io.File? = none
   io.save_or_print(map, write_map => {
-    if is_streamed { lock = withdraw(map) }
+    if is_streamed { lock = destinations.withdraw(map) }
     write_map(holes.heading)
     io.save_or_print(out, write_data => {
       salvage_frames(edit input, edit salvager, write_data, write_map)
-      if not is_streamed { lock = withdraw(map) }
+      if not is_streamed { lock = destinations.withdraw(map) }
     })
 
     // Two new names can turn out to be one file, as a link and its missing target do.
@@ -192,50 +190,4 @@ fn salvage_frames(
     salvager.add(frame, write_data, write_map)
     input.skip(frame.size)
   }
-}
-
-// An empty file may be one that the shell opened, and that's named by a path such as /dev/fd/3.
-fn may_be_stream(output: Path?) -> Bool {
-  path = output else return true
-  stat = io.stat(path) else return false
-  is_stream(stat) or stat.size == 0
-}
-
-fn is_stream(stat: io.Stat) -> Bool {
-  stat.kind is not :file or is_standard_output(stat) or is_standard_error(stat)
-}
-
-pub fn is_standard_output(stat: io.Stat) -> Bool { leads_to("/dev/stdout", stat) }
-fn is_standard_error(stat: io.Stat) -> Bool { leads_to("/dev/stderr", stat) }
-
-// Whether a message would end up among this output's bytes.
-pub fn gets_messages(output: Path?) -> Bool {
-  io.stat(output else "/dev/stdout") is some(stat) and is_standard_error(stat)
-}
-
-// Whether a stream leads to this file or pipe. A terminal or /dev/null doesn't count, since it
-// holds nothing that could be spoiled.
-fn leads_to(stream: Path, stat: io.Stat) -> Bool {
-  stat.kind is not :char_device and io.stat(stream) is some(own) and own.is_same_file(stat)
-}
-
-// Leaves a map that vouches for nothing, and returns it locked, unless it's a stream. Nothing may
-// have been streamed to it yet.
-//
-// A run only replaces a map whose lock it holds. That puts a new file at the name, which isn't
-// locked, so this goes round until the file that it has locked is still there and is withdrawn.
-fn withdraw(map: Path?) -> io.File? {
-  path = try map
-  if io.stat(path) is some(stat) and is_stream(stat) { return none }
-  loop {
-    file = io.open_to_write(path)
-    file.lock(max_wait) catch io.Error { reason: :unsupported, .. } {}
-    if not (io.stat(path) is some(stat) and stat.is_same_file(file.stat())) { continue }
-    if vouches_for_nothing(file) { return file }
-    io.save(path, holes.withdrawn)
-  }
-}
-
-fn vouches_for_nothing(map: io.File) -> Bool {
-  map.size() <= holes.withdrawn.size and holes.withdrawn.bytes.starts_with(map.read_all())
 }

@@ -2,11 +2,12 @@
 import cli
 import io
 import system
-import ./commands { Misuse, gets_messages, is_standard_output, one_output }
+import ./commands { Misuse, one_output }
 import ./decoder { Refusal }
 import ./packer { TooLarge }
 import ./salvager { Salvager }
 import ./sectors { BadSector, LostSectors, SectorRange, SectorSize }
+import ./destinations
 
 // Compresses files so that most of one survives the loss of some sectors. Any file may be -.
 type Command =
@@ -64,7 +65,7 @@ fn refuse_to_replace(input: io.Stat, outputs: [Path?]) {
   for output in outputs {
     is_input = match output {
       some(path) => io.stat(path) is some(stat) and stat.is_same_file(input)
-      none => input.kind is :file | :block_device and is_standard_output(input)
+      none => input.kind is :file | :block_device and destinations.is_standard_output(input)
     }
 
     if is_input {
@@ -104,7 +105,7 @@ fn are_one_output(first: Path?, second: Path?) -> Bool {
     (none, none) => true
     (some(a), some(b)) => io.is_same_file(a, b) or (io.is_within(a, b) and io.is_within(b, a))
     (some(path), none) | (none, some(path)) =>
-      io.stat(path) is some(stat) and is_standard_output(stat)
+      io.stat(path) is some(stat) and destinations.is_standard_output(stat)
   }
 }
 
@@ -134,7 +135,7 @@ fn salvage(input: Path?, output: Path?, map: Path?, options: Salvage) -> u8 {
   lost = LostSectors(lost_ranges(options, [output, map]), options.sector_size)
   var salvager = Salvager(lost, options.id.map(id => parse_id(id)))
   var reader = open_input(input, [output, map])
-  is_quiet = gets_messages(output) or gets_messages(map)
+  is_quiet = destinations.gets_messages(output) or destinations.gets_messages(map)
   commands.salvage(edit reader, output, map, edit salvager)
   if not is_quiet {
     for line in salvager.summary().lines() { io.print_error("flotsam: {line}") }
