@@ -133,15 +133,14 @@ pub fn salvage(edit input: io.Reader, out: Path?, map: Path?, edit salvager: Sal
   claim never uses io.Reader.fill except [salvage_frames]
   claim never uses Salvager.add except [salvage_frames]
 
-  // A stream is written as the input is decoded, and a file only once that has succeeded.
-  is_streamed = destinations.may_be_stream(out) or destinations.may_be_stream(map)
-  var lock: io.File? = none
+  var old_map = destinations.OldMap(map)
   io.save_or_print(map, write_map => {
-    if is_streamed { lock = destinations.withdraw(map) }
+    // A stream is written as the input is decoded, and a file only once that has succeeded.
+    old_map.withdraw_if_streamed(out)
     write_map(holes.heading)
     io.save_or_print(out, write_data => {
       salvage_frames(edit input, edit salvager, write_data, write_map)
-      if not is_streamed { lock = destinations.withdraw(map) }
+      old_map.withdraw()
     })
 
     // Two new names can turn out to be one file, as a link and its missing target do.
@@ -149,7 +148,7 @@ pub fn salvage(edit input: io.Reader, out: Path?, map: Path?, edit salvager: Sal
     write_map(salvager.map_ending())
   })
 
-  _ = take lock
+  _ = take old_map
 }
 
 // The last frame is short if the input ends partway through it.

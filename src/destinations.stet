@@ -6,7 +6,7 @@ import ./holes
 const max_wait = 1m
 
 // An empty file may be one that the shell opened, and that's named by a path such as /dev/fd/3.
-pub fn may_be_stream(output: Path?) -> Bool {
+fn may_be_stream(output: Path?) -> Bool {
   path = output else return true
   stat = io.stat(path) else return false
   is_stream(stat) or stat.size == 0
@@ -30,12 +30,31 @@ fn leads_to(stream: Path, stat: io.Stat) -> Bool {
   stat.kind is not :char_device and io.stat(stream) is some(own) and own.is_same_file(stat)
 }
 
+// Whatever is at the map's path. Once it's withdrawn, other runs are kept out until this is
+// dropped.
+pub type OldMap { path: Path?, is_withdrawn: Bool = false, lock: io.File? = none }
+
+pub fn OldMap.new(take path: Path?) -> OldMap { OldMap { path } }
+
+pub fn OldMap.withdraw_if_streamed(edit self, out: Path?) {
+  claim if succeeds and out is none { @is_withdrawn }
+
+  if may_be_stream(out) or may_be_stream(@path) { @withdraw() }
+}
+
+pub fn OldMap.withdraw(edit self) {
+  claim if succeeds { @is_withdrawn }
+
+  if not @is_withdrawn { @lock = withdraw_and_lock(@path) }
+  @is_withdrawn = true
+}
+
 // Leaves a map that vouches for nothing, and returns it locked, unless it's a stream. Nothing may
 // have been streamed to it yet.
 //
 // A run only replaces a map whose lock it holds. That puts a new file at the name, which isn't
 // locked, so this goes round until the file that it has locked is still there and is withdrawn.
-pub fn withdraw(map: Path?) -> io.File? {
+fn withdraw_and_lock(map: Path?) -> io.File? {
   path = try map
   if io.stat(path) is some(stat) and is_stream(stat) { return none }
   loop {
