@@ -75,7 +75,7 @@ fn refuse_to_replace(input: io.Stat, outputs: [Path?]) {
 }
 
 fn lost_ranges(options: Salvage, outputs: [Path?]) -> List<SectorRange> {
-  // As many lists are parsed as were given, and no range in any of them is dropped.
+  // As many lists are parsed as were given, and no range is dropped or made up.
   claim if succeeds {
     sectors.parse.calls.size == options.lost.size + options.lost_file.size
   }
@@ -83,6 +83,12 @@ fn lost_ranges(options: Salvage, outputs: [Path?]) -> List<SectorRange> {
   claim if succeeds {
     every sectors.parse(_) returned parsed {
       every range in parsed { result.has(range) }
+    }
+  }
+
+  claim if succeeds {
+    every range in result {
+      any sectors.parse(_) returned parsed { parsed.has(range) }
     }
   }
 
@@ -149,6 +155,14 @@ fn run(command: Command) -> u8 {
     command is :pack(_, _, options) and limit == options.chain_limit
   }
 
+  claim if succeeds {
+    match command {
+      :pack(_, _, _) => commands.pack returned _
+      :unpack(_, _) => commands.unpack returned _
+      :salvage(_, _, _, _) => any salvage(_, _, _, _) returned code { result == code }
+    }
+  }
+
   claim never uses packer.Packer.add except [commands.pack_batches]
 
   match command {
@@ -168,6 +182,9 @@ fn run(command: Command) -> u8 {
 }
 
 fn main() -> u8 {
+  // The only other way to exit with 0 is to ask for help.
+  claim if result == 0 { run returned 0 or cli.report returned 0 }
+
   command = cli.read<Command>("flotsam") catch e { return cli.report(e) }
   run(command) catch e {
     match e {
