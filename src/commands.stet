@@ -1,11 +1,12 @@
 // What each command does with its streams. A path of none is standard output.
 import io
+import system
 import ./decoder { Decoder, Refusal }
 import ./format { Packing, frame_at, is_packed }
 import ./frames { frame_size }
 import ./holes
 import ./packer { Packer, segment_size }
-import ./promises { has_no_hidden_damage, has_read }
+import ./promises { has_no_hidden_damage, has_read, notices_all_damage }
 import ./salvager { Salvager }
 import ./transcripts { Transcript }
 import ./destinations
@@ -17,14 +18,20 @@ pub data Misuse { message: LogLine }
 
 pub const one_output = Misuse { message: "the output and the map have to differ" }
 
+// Whether a reader is at the start of its input, and won't stop before the end.
+pub spec fn is_unread(input: io.Reader) -> Bool {
+  input.position() == 0 and input.end == system.no_limit
+}
+
 // Whether a reader that was new at `start` could be reading these contents, as far as it has seen.
 spec fn reads(start: io.Reader, contents: [u8]) -> Bool {
   start.position() == 0 and contents.size <= start.end and io.holds(start.name, contents)
 }
 
 pub fn pack(edit input: io.Reader, out: Path?, chain_limit: u8) {
+  proved require is_unread(input)
   claim if succeeds { pack_batches returned _ }
-  claim never uses io.Reader.fill except [pack_batches]
+  claim never uses Stdin except [pack_batches]
   claim before pack_batches(_, id, limit, _) {
     limit == chain_limit
       and any Random.below(choices) returned drawn { choices == 1 << 32 and drawn == id }
@@ -68,8 +75,10 @@ fn pack_batches(
 }
 
 pub fn unpack(edit input: io.Reader, out: Path?) {
+  proved require is_unread(input)
   claim if succeeds { unpack_frames returned _ }
-  claim never uses io.Reader.fill except [unpack_frames]
+  claim if fails Refusal(_) { unpack_frames failed Refusal(_) }
+  claim never uses Stdin except [unpack_frames]
 
   io.save_or_print(out, write => { _ = unpack_frames(edit input, write) })
 }
@@ -125,12 +134,12 @@ fn unpack_frames(edit input: io.Reader, write: fn([u8]) fails io.Error) -> Trans
 // withdrawn before the data is saved, and the new map only gets its last line after that. In
 // between, the map is locked against other runs.
 pub fn salvage(edit input: io.Reader, out: Path?, map: Path?, edit salvager: Salvager) {
-  proved require salvager.is_sound(), salvager.image.size == 0
+  proved require is_unread(input), salvager.frame_count == 0
   claim if succeeds {
     salvage_frames returned _ and salvager.is_sound() and salvager.has_settings_of(old salvager)
   }
 
-  claim never uses io.Reader.fill except [salvage_frames]
+  claim never uses Stdin except [salvage_frames]
   claim never uses Salvager.add except [salvage_frames]
 
   var old_map = destinations.OldMap(map)
@@ -158,9 +167,20 @@ fn salvage_frames(
   write_data: fn([u8]) fails io.Error,
   write_map: fn([u8]) fails io.Error,
 ) {
-  proved require salvager.is_sound(), salvager.image.size == 0
+  require salvager.frame_count == 0
   claim if succeeds {
     salvager.is_sound() and salvager.has_settings_of(old salvager)
+  }
+
+  // An image of a packed file is never refused, however much of it is lost.
+  claim every image: List<u8> {
+    every packing: Packing {
+      if packing.is_valid()
+          and reads(old input, image)
+          and notices_all_damage(old salvager, image, packing.file) {
+        never fails Refusal(_)
+      }
+    }
   }
 
   // The salvager is given all of the input, in order.
@@ -186,6 +206,7 @@ fn salvage_frames(
       if reads(old input, image) { frame == frame_at(image, salvager.image.size) }
     }
 
+    proof promises.next_frame_is_taken(salvager, old salvager)
     salvager.add(frame, write_data, write_map)
     input.skip(frame.size)
   }

@@ -43,6 +43,8 @@ const exit_refused: u8 = 3
 
 // Opens an input, unless writing one of the outputs would replace it. None is a standard stream.
 fn open_input(path: Path?, outputs: [Path?]) -> io.Reader {
+  claim if succeeds { commands.is_unread(result) }
+
   if path is some(named) {
     if io.stat(named) is some(stat) { refuse_to_replace(stat, outputs) }
     return io.reader(named)

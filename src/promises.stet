@@ -20,6 +20,14 @@ pub spec fn has_image_of(salvager: Salvager, file: [u8]) -> Bool {
   }
 }
 
+// The same, of an image that the salvager has yet to be given.
+pub spec fn notices_all_damage(salvager: Salvager, image: [u8], file: [u8]) -> Bool {
+  every number in 0..image.size.ceil_div(512) {
+    frame_at(image, number) == frame_at(file, number)
+      or not salvager.believes(number, frame_at(image, number))
+  }
+}
+
 // Whether the map has a hole here. That may be the open one at its end.
 spec fn is_given_up(salvager: Salvager, at: Int) -> Bool {
   is_in_hole(salvager.map.holes(), at)

@@ -22,9 +22,10 @@ pub type Salvager {
   pub readonly map: HoleMap,
   tally: Tally = Tally {},
   pub readonly only_id: u32?,
-  frame_count: Size = 0,
+  pub readonly frame_count: Size = 0,
   pub readonly image: ProofOnly<List<List<u8>>> = proof_only([]),
 }
+  claim if @frame_count == 0 { @is_sound() }  // So a run-time check can stand for `is_sound`.
 
 pub spec fn Salvager.believes(self, number: Int, frame: [u8]) -> Bool {
   not @lost.lists(number)
@@ -35,6 +36,8 @@ pub spec fn Salvager.believes(self, number: Int, frame: [u8]) -> Bool {
 // Whether it has decoded just the frames that it believes, and mapped just the decoder's holes. A
 // failure may end this.
 pub spec fn Salvager.is_sound(self) -> Bool {
+  opaque
+
   @decoder.is_sound()
     and @decoder.frames.size <= @image.size
     and @image.size == @frame_count == @lost.next_frame
@@ -52,6 +55,8 @@ pub spec fn Salvager.was_given(self, bytes: [u8]) -> Bool {
 }
 
 pub spec fn Salvager.has_settings_of(self, other: Salvager) -> Bool {
+  opaque
+
   @only_id == other.only_id
     and every number: Int { @lost.lists(number) == other.lost.lists(number) }
 }

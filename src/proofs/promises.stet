@@ -224,3 +224,22 @@ proof fn whole_image_is_file(decoder: Decoder, image: [u8], packing: Packing) {
     prove frame_at(image, at / 512) == frame_at(packing.file, at / 512)
   }
 }
+
+// What salvage's loop needs, for whichever file it may be reading.
+pub proof fn next_frame_is_taken(salvager: Salvager, start: Salvager) {
+  require salvager.is_sound(), salvager.has_settings_of(start)
+
+  spec count = salvager.image.size
+  claim every image: List<u8> {
+    every packing: Packing {
+      if packing.is_valid()
+          and notices_all_damage(start, image, packing.file)
+          and salvager.was_given(image)
+          and salvager.believes(count, frame_at(image, count)) {
+        salvager.decoder.can_take(count, contents_of(frame_at(image, count)))
+      }
+    }
+  } by {
+    own_frames_are_taken(salvager, packing.file, packing.original, packing.file_id, packing.limit)
+  }
+}
