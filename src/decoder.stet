@@ -97,7 +97,9 @@ pub fn Decoder.new() -> Decoder {
 
 // Decodes the next frame of a file that has to be whole.
 pub fn Decoder.add_whole<E>(edit self, frame: [u8], write: fn([u8]) fails E) {
-  proved require @is_sound()
+  require @next_number < 1 << 54
+  proved require @is_sound(), @holes.size == 0
+  claim never panics
   claim if succeeds {
     @is_sound()
       and is_intact((old @frames).size, frame)
@@ -113,7 +115,9 @@ pub fn Decoder.add_whole<E>(edit self, frame: [u8], write: fn([u8]) fails E) {
   number = @next_number
   if @has_ended { fail Refusal.trailing(number) }
   (marker, payload) = frames.open(number, frame) else fail Refusal.damaged(number)
-  if not @add(number, marker, payload, write).is_empty() { panic("no frame was skipped") }
+  found = @add(number, marker, payload, write)
+  proof nothing_is_lost(old self, self, contents_of(frame))
+  if not found.is_empty() { panic("no frame was skipped") }
 }
 
 // Decodes a frame that has been opened, and returns the holes in what it wrote. Any frames that

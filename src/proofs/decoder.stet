@@ -81,3 +81,29 @@ proof fn skipped_frames_add_nothing(frames: [Contents?], skipped: [Contents?]) {
     skipped_frames_add_nothing(frames, skipped[..skipped.size - 1])
   }
 }
+
+// Only a skipped frame can start a hole.
+proof fn nothing_is_lost(before: Decoder, after: Decoder, frame: Contents) {
+  require before.is_sound(), before.holes.size == 0, before.can_take(before.frames.size, frame)
+  require after.is_sound(), after.frames == before.frames + [frame]
+  claim after.holes.size == 0
+
+  spec earlier = placed_sources(before.frames)
+  prove placed_sources(after.frames) == earlier + frame.sources
+  if after.holes.size > 0 {
+    copies_are_known(earlier, frame.sources, after.holes[0].start)
+  }
+}
+
+proof fn copies_are_known(earlier: [Source], sources: [Source], at: Int) {
+  require every i in 0..earlier.size { value_of(earlier, i) is not none }
+  require are_in_reach(sources, earlier.size), 0 <= at < earlier.size + sources.size
+  decreases at
+  claim value_of(earlier + sources, at) is not none
+
+  if at < earlier.size {
+    format.later_sources_are_ignored(earlier, sources, at)
+  } else if sources[at - earlier.size] is :copied(distance, _) {
+    copies_are_known(earlier, sources, at - distance)
+  }
+}
