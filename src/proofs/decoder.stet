@@ -101,9 +101,7 @@ proof fn copies_are_known(earlier: [Source], sources: [Source], at: Int) {
   decreases at
   claim value_of(earlier + sources, at) is not none
 
-  if at < earlier.size {
-    format.later_sources_are_ignored(earlier, sources, at)
-  } else if sources[at - earlier.size] is :copied(distance, _) {
+  if at >= earlier.size and sources[at - earlier.size] is :copied(distance, _) {
     copies_are_known(earlier, sources, at - distance)
   }
 }
