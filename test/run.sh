@@ -98,5 +98,8 @@ echo earlier > log
 expect_exit 0 sh -c '"$PROGRAM" salvage packed - map 2>&1'
 seq 1 400000 | cmp - out
 
+# The data can go to a pipe by its descriptor, as it does with >(command).
+"$PROGRAM" salvage packed /dev/fd/3 map 3>&1 > /dev/null 2> err | cmp - out
+
 expect_exit 0 "$PROGRAM" --help
 expect_text out usage
