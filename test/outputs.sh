@@ -1,6 +1,6 @@
 #!/bin/sh
-# Sends salvage's data and its map to files by every route, with standard error on either or on
-# neither. Each file has to get exactly what it gets by its plain name.
+# Sends salvage's data and its map to files and pipes by every route, with standard error on either
+# or on neither. Each has to get exactly what it gets by its plain name.
 set -eu
 
 seq 1 400000 | "$PROGRAM" pack - packed
@@ -42,6 +42,17 @@ for file in data map; do
     salvage mixed
     test "$code" = 3 || fail "the exit code is $code"
     cmp -s data data.expected || ! grep -q '^end' map || fail "the old map is beside new data"
+  done
+done
+
+for file in data map; do
+  for route in '-' '- 2>&1' '/dev/stdout' '/dev/stderr 2>&1 > /dev/null' '/dev/fd/3 3>&1' \
+    '/dev/fd/3 3>&1 > /dev/null' '/dev/fd/3 3>&1 2>&1 > /dev/null'; do
+    rm -f data map
+    { salvage packed; echo "$code" > code; } | cat > piped
+    line="the $file to a pipe by $route"
+    test "$(cat code)" = 1 || fail "the exit code is $(cat code)"
+    cmp -s "$file.expected" piped || fail "the $file is wrong"
   done
 done
 
