@@ -111,7 +111,9 @@ fn parse_id(text: Str) -> u32 {
 fn are_one_output(first: Path?, second: Path?) -> Bool {
   match (first, second) {
     (none, none) => true
-    (some(a), some(b)) => io.is_same_file(a, b) or (io.is_within(a, b) and io.is_within(b, a))
+    (some(a), some(b)) if io.stat(a) is not none or io.stat(b) is not none => io.is_same_file(a, b)
+    // Only new names are compared by their full paths, since a pipe doesn't have one.
+    (some(a), some(b)) => io.is_within(a, b) and io.is_within(b, a)
     (some(path), none) | (none, some(path)) =>
       io.stat(path) is some(stat) and destinations.is_standard_output(stat)
   }
