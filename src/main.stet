@@ -136,6 +136,7 @@ fn salvage(input: Path?, output: Path?, map: Path?, options: Salvage) -> u8 {
     }
   }
 
+  claim if succeeds { commands.salvage returned _ }
   claim if succeeds {
     last Salvager.has_holes returned has_holes and (result == 0) == not has_holes
   }
