@@ -307,6 +307,7 @@ test "two salvages at once leave the data and the map of the same one" with scen
 }
 
 test "whatever fails among several salvages, a finished map describes the data" with scenarios {
+  set_time_limit(120s)
   old_map = each<Str?>(none, "", holes.withdrawn, "# start size cause\nend 8\n")
   with_tool(() => {
     write_file("out", "old data")
