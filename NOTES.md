@@ -1,21 +1,9 @@
 # Notes
 
 ## Open questions
-- **How long is the chain in a run?** SPEC.md doesn't say what a copy that overlaps its source
-  means. Here it repeats the bytes that came before it, so all of it is one step from them. If each
-  repeat counted as a step, a limit of 1 would now be letting through chains of 273, and keeping to
-  it would leave a run of zeros hardly packed at all.
-- **What does a limit of N count?** Here it's the copies between a byte and its literal. So 0 allows
-  no copies, 1 allows copies of literals, and 2 allows a copy of a copy.
-- **May an image leave its lost sectors out,** as `dd conv=noerror` does without `sync`? Here it may
-  not: a frame only counts at its own place in the file, so all that follows the first gap is given
-  up, even if the gap is listed. An option could say that the listed sectors are absent.
-- **Should salvage read the failing disk itself?** Here it reads the listed sectors too, and a read
-  error stops any command, so it needs an image. It could skip them, at some risk to the disk.
-- **Is a 32-bit checksum enough for damage that isn't listed?** One damaged frame in 2^32 passes it,
-  and its wrong bytes may then be reported as recovered. A longer one needs a new format.
-- **Should an output be as private as its input?** Here a new file gets the usual permissions, so
-  others may be able to read the packed copy of a private file. gzip copies the input's.
+- **Should a lone frame count if it fills a gap?** As the ticket says, it doesn't. So a file whose
+  last frame has a cluster to itself, away from the rest, is gathered without it, though it's intact.
+  The frames on either side of a gap could be its witnesses, at more risk of believing damage.
 
 ## Rules that must always hold
 1. A byte that's reported as recovered equals the original, and sits at its original position.
@@ -25,20 +13,29 @@
 5. An undamaged file unpacks to exactly what I packed, and a damaged one never passes for whole.
 6. Nothing in a sector that I listed as lost is believed, however good it looks.
 7. My input is never overwritten, and nothing in it can crash the program.
+8. Gather writes every frame of my file that counts, exactly as found and at its own place, and
+   otherwise only zeros.
+9. However an undamaged file is scattered, in fragments of two or more frames, gather gives it back
+   exactly.
 
 ## Other rules
 - Packing the same input twice gives different bytes, because each packed file has a random id.
 - A packed file is a whole number of 512-byte frames, so even an empty input takes 512 bytes.
 - The chain limit is from 0 to 255, and an input is smaller than 256 TiB.
+- The limit counts the copies between a byte and its literal, so 0 allows none. A copy that overlaps
+  its source is one step, however often it repeats.
 - A list has decimal numbers and ranges, between commas, spaces or lines. `#` starts a comment, which
   ends at the next LF or CR.
 - A frame is lost whole if any of it is damaged, missing or in a listed sector.
+- Salvage needs each frame in its place, so it gives up all that follows a sector that was left out.
+- Listed sectors are read too, and a read error stops any command.
 - Salvage ignores slack after the file's end, and listed sectors beyond the input's, and says so.
   But an intact frame of another file there is a mix, and needs `--id`. `unpack` refuses anything
   after the end.
 - A frame with a good checksum but impossible tokens or position stops salvage, since it can't tell
   which frame is wrong. Listing that sector as lost lets it go on.
 - If no frame is intact, salvage writes an empty output and a map that's all hole, and exits with 1.
+- A new output gets the usual permissions, however private its input is.
 - An output file is replaced whole or not at all. A stream may have had part of the data when a
   command fails. A kill or a closed pipe may leave a hidden `.NAME.*.saving~`, which the next run
   with that output removes.
@@ -49,7 +46,15 @@
   a minute exits with 2. Nothing keeps runs apart if they share only the output, if the map is a
   stream, or if its disk has no locks.
 - Standard output counts as an output, so it can't be redirected to an input, even to append.
-- Salvage prints no summary if standard error leads to the same file or pipe as the data or the map.
+- Salvage and gather print no summary if standard error leads to the same file or pipe as an output.
   An error's message always goes to standard error, wherever that has been sent.
 - The data and the map can't go to one file or pipe, even by way of standard output. If two new
   names only turn out to be one file once the data is saved, salvage keeps that and exits with 2.
+- Scan and gather ignore a short last block, any block that overlaps a listed sector, and any frame
+  whose piece has neither a second frame nor frame 0. Those never witness or disagree with another.
+- Their memory may grow with the pieces and the damage, but not with a piece's length.
+- Scan prints its heading even if it lists nothing. It lists a file even if its frames disagree.
+- Gather reads its image more than once, so that has to be a file or a disk. It may be `-` only if
+  standard input is such a file, unread and not open for writing. Anything else exits with 2.
+- Gather opens its output only once it has chosen a file and found that its frames agree. If several
+  pairs disagree, it shows one. If it notices that the image has changed, it exits with 2.
