@@ -167,7 +167,7 @@ fn salvage_frames(
   write_data: fn([u8]) fails io.Error,
   write_map: fn([u8]) fails io.Error,
 ) {
-  require salvager.frame_count == 0
+  proved require salvager.frame_count == 0
   claim if succeeds {
     salvager.is_sound() and salvager.has_settings_of(old salvager)
   }

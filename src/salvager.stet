@@ -25,7 +25,7 @@ pub type Salvager {
   pub readonly frame_count: Size = 0,
   pub readonly image: ProofOnly<List<List<u8>>> = proof_only([]),
 }
-  claim if @frame_count == 0 { @is_sound() }  // So a run-time check can stand for `is_sound`.
+  claim if @frame_count == 0 { @is_sound() }  // So a new one only has to show its count.
 
 pub spec fn Salvager.believes(self, number: Int, frame: [u8]) -> Bool {
   not @lost.lists(number)
