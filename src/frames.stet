@@ -50,16 +50,52 @@ pub fn open(number: Size, frame: [u8]) -> (Marker, [u8])? {
     marker.is_in(frame) and payload == payload_of(frame)
   }
 
-  if frame.size != frame_size { return none }
-  tag = frame.load_le16(4)
-  if tag != middle_tag and tag != last_tag { return none }
-  if frame.load_le32(0) != checksum(number, frame[4..]) { return none }
+  if not has_tag(frame) or frame.load_le32(0) != checksum(number, frame[4..]) { return none }
 
+  tag = frame.load_le16(4)
   position = Int(frame.load_le32(10)) + Int(frame.load_le16(14)) * (1 << 32)
   (Marker { file_id: frame.load_le32(6), position, is_last: tag == last_tag }, frame[marker_size..])
+}
+
+// Returns the number and the marker of a frame whose place isn't known. Every checksum fits exactly
+// one number below 2^32, so a damaged frame gets one too, as long as it has its tag.
+pub fn identify(frame: [u8]) -> (u32, Marker)? {
+  if not has_tag(frame) { return none }
+  number = number_behind(frame.load_le32(0) ^ checksum(0, frame[4..]))
+  (marker, _) = try open(number, frame)
+  (number, marker)
+}
+
+fn has_tag(frame: [u8]) -> Bool {
+  frame.size == frame_size and (frame.load_le16(4) == middle_tag or frame.load_le16(4) == last_tag)
 }
 
 // It covers the frame's number, so that a sector that was written to the wrong place is damaged.
 fn checksum(number: Size, rest: [u8]) -> u32 {
   crc.crc32c(crc.crc32c(0, u64(number).le_bytes()), rest)
+}
+
+// A CRC is linear, so a number changes the checksum by the same bits whatever the frame holds. This
+// finds the number from that change, as the xor of the numbers that cause each of its bits.
+fn number_behind(change: u32) -> u32 {
+  var number: u32 = 0
+  for bit in 0..32 { number ^= numbers_by_bit[bit] *% ((change >> bit) & 1) }
+  number
+}
+
+const polynomial: u32 = 0x82f6_3b78
+const checked_bits = 8 * (8 + frame_size - 4)
+const numbers_by_bit = List.filled_by(32, bit => rewind(u32(1) << bit))
+
+// Runs the CRC's register backward, from the frame's end to the start of its number.
+fn rewind(register: u32) -> u32 {
+  var earlier = register
+  for _ in 0..checked_bits { earlier = rewind_one_bit(earlier) }
+  earlier
+}
+
+// The top bit is only set if the polynomial was xored in, which is when a 1 was shifted out.
+fn rewind_one_bit(register: u32) -> u32 {
+  shifted_out = register >> 31
+  ((register ^ (polynomial *% shifted_out)) <<% 1) | shifted_out
 }

@@ -30,3 +30,28 @@ test "a frame that's out of place, cut short or blank doesn't open" {
   expect open(7, frame[..frame_size - 1]) is none
   expect open(0, List.filled(frame_size, each(u8(0), u8(0xff)))) is none
 }
+
+test "a frame's number is found from its checksum" (number: u32, marker: Marker) {
+  expect identify(seal(number, marker, sample_payload)) == (number, marker)
+}
+
+test "every bit of a frame's number is found" {
+  for number in List.filled_by(32, bit => u32(1) << bit) + [0, u32.max_value()] {
+    expect identify(seal(number, sample_marker, sample_payload)) == (number, sample_marker)
+  }
+}
+
+test "a damaged frame is intact as some other number, unless it has lost its tag" {
+  var frame = seal(7, sample_marker, sample_payload)
+  for bit in 0..frame_size * 8 {
+    frame[bit / 8] ^= u8(1) << (bit % 8)
+    match identify(frame) {
+      some((number, _)) => expect number != 7 and open(number, frame) is not none
+      none => expect bit / 8 is 4 | 5
+    }
+
+    frame[bit / 8] ^= u8(1) << (bit % 8)
+  }
+
+  expect identify(frame[..frame_size - 1]) is none and identify([]) is none
+}
