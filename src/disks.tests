@@ -1,0 +1,85 @@
+// Disk images for tests, and a slow and plain reading of what the ticket says is in one. That
+// reading shares no code with the program.
+import crc
+import random
+import ./frames { Marker, Position }
+
+pub const blank = List.filled(512, u8(0))
+
+// Returns a frame with a good checksum. Frames with different `text` have different bytes.
+pub fn frame(
+  number: Size,
+  position: Position,
+  is_last: Bool = false,
+  file_id: u32 = 0xaaaa_0001,
+  text: Str = "",
+) -> List<u8> {
+  var payload = copy text.bytes
+  payload.grow_to(frames.payload_size, 0)
+  copy frames.seal(number, Marker { file_id, position, is_last }, payload)[..]
+}
+
+pub type Few = Int where 0 <= it < 8
+
+// Something that's written over a disk. Each file has 8 frames.
+pub type Stroke =
+  | own_frames(is_other_file: Bool, first: Few, count: Few)
+  | odd_frame(number: Few, position: Few, is_last: Bool)
+  | noise
+  | damage
+
+// Returns a small disk that's so crowded that fragments overwrite, repeat and contradict each
+// other.
+pub fn crowded(seed: Int, strokes: [(Few, Stroke)]) -> List<u8> {
+  var rng = random.new(seed), image = List.filled(24 * 512 + rng.below(512), u8(0))
+  for (shift, stroke) in strokes {
+    match stroke {
+      :own_frames(is_other_file, first, count) => for number in first..min(first + count + 1, 8) {
+        file_id: u32 = if is_other_file { 0xb2 } else { 0xaaaa_0001 }
+        own = frame(number, 300 * number, number == 7, file_id)
+        image.chunk(number + 2 * shift, 512).copy_from(own)
+      }
+      :odd_frame(number, position, is_last) => {
+        odd = frame(number, max(256 * number + 128 * (position - 2), 0), is_last, text: "odd")
+        image.chunk(number + 2 * shift, 512).copy_from(odd)
+      }
+      :noise => image.chunk(rng.below(24), 512).copy_from(rng.bytes(512))
+      :damage => image.chunk(rng.below(24), 512)[100..108].copy_from(rng.bytes(8))
+    }
+  }
+
+  image
+}
+
+pub data Found { block: Int, number: Int, id: Int, position: Int, is_last: Bool, bytes: List<u8> }
+
+// This only tries the low numbers that the tests' files have.
+fn candidate(block: Int, bytes: [u8]) -> Found? {
+  if bytes[4..6] != "F1".bytes and bytes[4..6] != "F.".bytes { return none }
+  position = Int(concat([bytes[10..16], [0, 0]]).load_le64(0))
+  for number in 0..=min(position / 256, 200) {
+    if bytes.load_le32(0) == crc.crc32c(0, concat([u64(number).le_bytes(), bytes[4..]])) {
+      id = Int(bytes.load_le32(6))
+      return Found { block, number, id, position, is_last: bytes[5] == '.', bytes }
+    }
+  }
+
+  none
+}
+
+// Returns each block that counts, in order.
+pub fn counted(image: [u8], listed: [Int]) -> List<Found> {
+  var candidates = List<Found>()
+  for block in 0..image.size / 512 {
+    if not listed.has(block) and candidate(block, image.chunk(block, 512)) is some(found) {
+      candidates.push(found)
+    }
+  }
+
+  candidates.filter(one => {
+    piece = candidates.filter(
+      other => other.id == one.id and other.block - other.number == one.block - one.number
+    )
+    piece.size >= 2 or piece.any(other => other.number == 0)
+  })
+}
