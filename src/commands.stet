@@ -5,9 +5,12 @@ import ./decoder { Decoder, Refusal }
 import ./format { Packing, frame_at, is_packed }
 import ./frames { frame_size }
 import ./holes
+import ./inventory
 import ./packer { Packer, segment_size }
+import ./pieces { Fragment, Survey }
 import ./promises { has_no_hidden_damage, has_read, notices_all_damage }
 import ./salvager { Salvager }
+import ./sectors { LostSectors }
 import ./transcripts { Transcript }
 import ./destinations
 
@@ -210,4 +213,23 @@ fn salvage_frames(
     salvager.add(frame, write_data, write_map)
     input.skip(frame.size)
   }
+}
+
+// Returns whether it listed any file.
+pub fn scan(edit image: io.Reader, lost: LostSectors) -> Bool {
+  proved require is_unread(image)
+
+  fragments = find_fragments(edit image, lost)
+  io.save_or_print(none, write => write(inventory.listing(fragments)))
+  not fragments.is_empty()
+}
+
+fn find_fragments(edit image: io.Reader, lost: LostSectors) -> List<Fragment> {
+  var survey = Survey(lost)
+  while image.fill(frame_size) >= frame_size {
+    survey.add(image.buffered()[..frame_size])
+    image.skip(frame_size)
+  }
+
+  survey.finish()
 }

@@ -83,3 +83,20 @@ pub fn counted(image: [u8], listed: [Int]) -> List<Found> {
     piece.size >= 2 or piece.any(other => other.number == 0)
   })
 }
+
+fn distinct(numbers: [Int]) -> List<Int> { Set.of(numbers).keys() }
+
+// Returns what scan should print.
+pub fn listing(found: [Found]) -> Text {
+  var text = "# id offset pieces found total\n"
+  for id in distinct(found.map(one => one.id)) {
+    own = found.filter(one => one.id == id)
+    pieces = distinct(own.map(one => one.block - one.number)).size
+    numbers = distinct(own.map(one => one.number)).size
+    last = own.filter(one => one.is_last).map(one => one.number).min()
+    total = if last is some(number) { "{number + 1}" } else { "?" }
+    text.add("{id.hex(8)} {own[0].block * 512} {pieces} {numbers} {total}\n")
+  }
+
+  text
+}

@@ -14,30 +14,34 @@ type Command =
   | pack(input: cli.FileOrDash, output: cli.FileOrDash, Pack)  // compress a file
   | unpack(input: cli.FileOrDash, output: cli.FileOrDash)      // restore an undamaged file
   // recover what's left of a damaged file, and write a map of its holes
-  | salvage(input: cli.FileOrDash, output: cli.FileOrDash, map: cli.FileOrDash, Salvage)
+  | salvage(input: cli.FileOrDash, output: cli.FileOrDash, map: cli.FileOrDash, Lost, Choice)
+  | scan(image: cli.FileOrDash, Lost)  // list the packed files in a disk image
 
 data Pack {
   chain_limit: u8 = 4,  // the most copies between a byte and its literal, from 0 to 255
 }
 
-data Salvage {
-  lost: List<Text>,  // lost sectors, such as 3,17-20, where the input's first is 0
-  lost_file: List<cli.File>,  // a file that lists lost sectors
+data Lost {
+  lost: List<Text>,               // lost sectors, such as 3,17-20, where the input's first is 0
+  lost_file: List<cli.File>,      // a file that lists lost sectors
   sector_size: SectorSize = 512,  // the size of the listed sectors
+}
+
+data Choice {
   id: Text?,  // if sectors of several packed files are mixed, the id of the one to recover
 }
 
 Command is cli.Cli
 Pack is cli.Cli { chain_limit as "-c --chain-limit N" }
+Choice is cli.Cli { id as "--id ID" }
 
-Salvage is cli.Cli {
+Lost is cli.Cli {
   lost as "-l --lost SECTORS",
   lost_file as "--lost-file FILE",
-  sector_size as "-s --sector-size BYTES",
-  id as "--id ID"
+  sector_size as "-s --sector-size BYTES"
 }
 
-const exit_holes: u8 = 1
+const exit_incomplete: u8 = 1
 const exit_trouble: u8 = 2
 const exit_refused: u8 = 3
 
@@ -76,7 +80,7 @@ fn refuse_to_replace(input: io.Stat, outputs: [Path?]) {
   }
 }
 
-fn lost_ranges(options: Salvage, outputs: [Path?]) -> List<SectorRange> {
+fn lost_ranges(options: Lost, outputs: [Path?]) -> List<SectorRange> {
   // As many lists are parsed as were given, and no range is dropped or made up.
   claim if succeeds {
     sectors.parse.calls.size == options.lost.size + options.lost_file.size
@@ -119,7 +123,7 @@ fn are_one_output(first: Path?, second: Path?) -> Bool {
   }
 }
 
-fn salvage(input: Path?, output: Path?, map: Path?, options: Salvage) -> u8 {
+fn salvage(input: Path?, output: Path?, map: Path?, options: Lost, choice: Choice) -> u8 {
   claim before commands.salvage(_, _, _, given) {
     any lost_ranges(_, _) returned ranges {
       every frame: Int {
@@ -129,7 +133,7 @@ fn salvage(input: Path?, output: Path?, map: Path?, options: Salvage) -> u8 {
   }
 
   claim before commands.salvage(_, _, _, given) {
-    if options.id is none {
+    if choice.id is none {
       given.only_id is none
     } else {
       any parse_id(_) returned id { given.only_id == id }
@@ -144,7 +148,7 @@ fn salvage(input: Path?, output: Path?, map: Path?, options: Salvage) -> u8 {
   if are_one_output(output, map) { fail one_output }
 
   lost = LostSectors(lost_ranges(options, [output, map]), options.sector_size)
-  var salvager = Salvager(lost, options.id.map(id => parse_id(id)))
+  var salvager = Salvager(lost, choice.id.map(id => parse_id(id)))
   var reader = open_input(input, [output, map])
   is_quiet = destinations.gets_messages(output) or destinations.gets_messages(map)
   commands.salvage(edit reader, output, map, edit salvager)
@@ -152,7 +156,15 @@ fn salvage(input: Path?, output: Path?, map: Path?, options: Salvage) -> u8 {
     for line in salvager.summary().lines() { io.print_error("flotsam: {line}") }
   }
 
-  if salvager.has_holes() { exit_holes } else { 0 }
+  if salvager.has_holes() { exit_incomplete } else { 0 }
+}
+
+fn scan(image: Path?, options: Lost) -> u8 {
+  claim if succeeds { commands.scan returned _ }
+
+  lost = LostSectors(lost_ranges(options, [none]), options.sector_size)
+  var reader = open_input(image, [none])
+  if commands.scan(edit reader, lost) { 0 } else { exit_incomplete }
 }
 
 fn run(command: Command) -> u8 {
@@ -164,7 +176,8 @@ fn run(command: Command) -> u8 {
     match command {
       :pack(_, _, _) => commands.pack returned _
       :unpack(_, _) => commands.unpack returned _
-      :salvage(_, _, _, _) => any salvage(_, _, _, _) returned code { result == code }
+      :salvage(_, _, _, _, _) => any salvage(_, _, _, _, _) returned code { result == code }
+      :scan(_, _) => any scan(_, _) returned code { result == code }
     }
   }
 
@@ -179,8 +192,9 @@ fn run(command: Command) -> u8 {
       var reader = open_input(input.path(), [output.path()])
       commands.unpack(edit reader, output.path())
     }
-    :salvage(input, output, map, options) =>
-      return salvage(input.path(), output.path(), map.path(), options)
+    :salvage(input, output, map, options, choice) =>
+      return salvage(input.path(), output.path(), map.path(), options, choice)
+    :scan(image, options) => return scan(image.path(), options)
   }
 
   0

@@ -16,12 +16,15 @@ skip_a_byte() {
 
 failures=0
 for command in 'pack IN OUT' 'unpack IN OUT' 'salvage IN OUT map' 'salvage IN data OUT' \
-  'salvage packed OUT map --lost-file IN' 'salvage packed data OUT --lost-file IN'; do
+  'salvage packed OUT map --lost-file IN' 'salvage packed data OUT --lost-file IN' 'scan IN OUT' \
+  'scan packed OUT --lost-file IN'; do
   case $command in *--lost-file*) contents=list ;; *) contents=packed ;; esac
   for input in file soft hard '- < file' '- <> file' '/dev/stdin < file' '/dev/fd/4 4< file'; do
     case "$contents $input" in 'list -'*) continue ;; esac  # A list can't be a dash.
     for output in ./file soft hard '- >> file' '- 1<> file' '/dev/stdout >> file' \
       '/dev/fd/3 3<> file'; do
+      # Scan only writes to standard output, so it takes just the redirection.
+      case "$command $output" in scan*' - '*) output=${output#-} ;; scan*) continue ;; esac
       for wrapper in '' skip_a_byte; do
         cat "$contents" > file
         ln -f file hard
