@@ -4,8 +4,9 @@ import system
 import ./decoder { Decoder, Refusal }
 import ./format { Packing, frame_at, is_packed }
 import ./frames { frame_size }
+import ./gatherer
 import ./holes
-import ./inventory
+import ./inventory { Holding }
 import ./packer { Packer, segment_size }
 import ./pieces { Fragment, Survey }
 import ./promises { has_no_hidden_damage, has_read, notices_all_damage }
@@ -222,6 +223,14 @@ pub fn scan(edit image: io.Reader, lost: LostSectors) -> Bool {
   fragments = find_fragments(edit image, lost)
   io.save_or_print(none, write => write(inventory.listing(fragments)))
   not fragments.is_empty()
+}
+
+// The output isn't opened until there's known to be a file to write.
+pub fn gather(image: io.File, out: Path?, lost: LostSectors, only_id: u32?) -> Holding {
+  var reader = image.reader()
+  plan = gatherer.plan(image, find_fragments(edit reader, lost), only_id)
+  io.save_or_print(out, write => { _ = gatherer.write_frames(image, plan, write) })
+  inventory.holding(plan)
 }
 
 fn find_fragments(edit image: io.Reader, lost: LostSectors) -> List<Fragment> {

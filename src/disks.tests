@@ -100,3 +100,23 @@ pub fn listing(found: [Found]) -> Text {
 
   text
 }
+
+// Whether the two are among the frames found of one file, and can't both be right.
+pub fn disagree(own: [Found], one: Found, other: Found) -> Bool {
+  if one.number == other.number { return one.bytes != other.bytes }
+  if one.number > other.number { return false }
+  is_next = not own.any(between => one.number < between.number < other.number)
+  missing = other.number - one.number - 1
+  one.is_last or (is_next and other.position - one.position <= 256 * missing)
+}
+
+// Returns what gather should write, if the frames agree.
+pub fn gathered(own: [Found]) -> List<u8> {
+  var file = List<u8>()
+  for one in own {
+    file.grow_to(max(file.size, (one.number + 1) * 512), 0)
+    file.chunk(one.number, 512).copy_from(one.bytes)
+  }
+
+  file
+}

@@ -18,6 +18,17 @@ pub fn holding(fragments: [Fragment]) -> Holding {
   Holding { found, total: last_frame.map(number => number + 1) }
 }
 
+// This supposes that the frames agree, so that none is numbered after the last.
+pub fn Holding.is_whole(self) -> Bool { @total == @found }
+
+// Describes what was gathered, for the person who runs the command.
+pub fn Holding.summary(self) -> Text {
+  match @total {
+    some(total) => "found {@found.with_commas()} of {total.with_noun("frame", "frames")}"
+    none => "found {@found.with_noun("frame", "frames")}, but not the file's last"
+  }
+}
+
 // Returns what scan prints. The fragments are in the image's order, so the files are too.
 pub fn listing(fragments: [Fragment]) -> Text {
   var text = "# id offset pieces found total\n"

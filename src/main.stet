@@ -4,6 +4,7 @@ import io
 import system
 import ./commands { Misuse, one_output }
 import ./decoder { Refusal }
+import ./gatherer { Obstacle }
 import ./packer { TooLarge }
 import ./salvager { Salvager }
 import ./sectors { BadSector, LostSectors, SectorRange, SectorSize }
@@ -16,6 +17,8 @@ type Command =
   // recover what's left of a damaged file, and write a map of its holes
   | salvage(input: cli.FileOrDash, output: cli.FileOrDash, map: cli.FileOrDash, Lost, Choice)
   | scan(image: cli.FileOrDash, Lost)  // list the packed files in a disk image
+  // put a packed file together from its fragments in a disk image, which can't be a pipe
+  | gather(image: cli.FileOrDash, out: cli.FileOrDash, Lost, Choice)
 
 data Pack {
   chain_limit: u8 = 4,  // the most copies between a byte and its literal, from 0 to 255
@@ -45,6 +48,8 @@ const exit_incomplete: u8 = 1
 const exit_trouble: u8 = 2
 const exit_refused: u8 = 3
 
+const read_once = Misuse { message: "the image is read more than once, so name a file or a disk" }
+
 // Opens an input, unless writing one of the outputs would replace it. None is a standard stream.
 fn open_input(path: Path?, outputs: [Path?]) -> io.Reader {
   claim if succeeds { commands.is_unread(result) }
@@ -59,12 +64,29 @@ fn open_input(path: Path?, outputs: [Path?]) -> io.Reader {
     return file.into_reader()
   }
 
-  // It may still be a file, which was partly read or is open for writing too.
+  refuse_to_replace_stdin(outputs)
+  io.stdin()
+}
+
+// The same, for an input that has to be read more than once.
+fn open_image(path: Path?, outputs: [Path?]) -> io.File {
+  opened = if path is some(named) { io.open(named) } else { io.open_stdin() }
+  image = take opened else {
+    refuse_to_replace_stdin(outputs)
+    fail read_once
+  }
+
+  refuse_to_replace(image.stat(), outputs)
+  if image.stat().kind is not :file | :block_device { fail read_once }
+  image
+}
+
+// Standard input may be a file that `open_stdin` won't open, as it was partly read or is open for
+// writing too.
+fn refuse_to_replace_stdin(outputs: [Path?]) {
   if io.stat("/dev/stdin") is some(stat) and stat.kind is :file | :block_device {
     refuse_to_replace(stat, outputs)
   }
-
-  io.stdin()
 }
 
 fn refuse_to_replace(input: io.Stat, outputs: [Path?]) {
@@ -167,6 +189,18 @@ fn scan(image: Path?, options: Lost) -> u8 {
   if commands.scan(edit reader, lost) { 0 } else { exit_incomplete }
 }
 
+fn gather(image: Path?, output: Path?, options: Lost, choice: Choice) -> u8 {
+  claim if succeeds { commands.gather returned _ }
+
+  lost = LostSectors(lost_ranges(options, [output]), options.sector_size)
+  only_id = choice.id.map(id => parse_id(id))
+  file = open_image(image, [output])
+  is_quiet = destinations.gets_messages(output)
+  holding = commands.gather(file, output, lost, only_id)
+  if not is_quiet { io.print_error("flotsam: {holding.summary()}") }
+  if holding.is_whole() { 0 } else { exit_incomplete }
+}
+
 fn run(command: Command) -> u8 {
   claim before commands.pack(_, _, limit) {
     command is :pack(_, _, options) and limit == options.chain_limit
@@ -178,6 +212,7 @@ fn run(command: Command) -> u8 {
       :unpack(_, _) => commands.unpack returned _
       :salvage(_, _, _, _, _) => any salvage(_, _, _, _, _) returned code { result == code }
       :scan(_, _) => any scan(_, _) returned code { result == code }
+      :gather(_, _, _, _) => any gather(_, _, _, _) returned code { result == code }
     }
   }
 
@@ -195,6 +230,7 @@ fn run(command: Command) -> u8 {
     :salvage(input, output, map, options, choice) =>
       return salvage(input.path(), output.path(), map.path(), options, choice)
     :scan(image, options) => return scan(image.path(), options)
+    :gather(image, out, options, choice) => return gather(image.path(), out.path(), options, choice)
   }
 
   0
@@ -216,6 +252,7 @@ fn main() -> u8 {
         exit_refused,
         "flotsam: can't decode the input: {system.unquoted_line("{refusal}")}",
       )
+      Obstacle(obstacle) => io.report(exit_refused, "flotsam: {system.unquoted_line("{obstacle}")}")
     }
   }
 }

@@ -4,7 +4,7 @@ import server/scenarios {
   start_command, wait, write_file,
 }
 import tasks
-import ./disks { Few, Stroke }
+import ./disks { Few, Stroke, blank }
 import ./holes
 import ./ledger { damaged, pages, unrelated }
 import ./model
@@ -388,5 +388,105 @@ test "scan lists what the model does" (seed: u32, strokes: List<(Few, Stroke)>, 
   with_tool(() => {
     expect run_command("scan - -l {listed}", input: image)
       == CommandResult { exit_code: Int(found.is_empty()), stdout: disks.listing(found) }
+  })
+}
+
+test "gather puts the chosen file's fragments in order, ready to unpack" with scenarios {
+  text = List.filled_by(6, i => "This is page {i} of the ledger ".pad_end(259, '.') + "\n").join("")
+  with_tool(() => {
+    write_file("disk", ledger.disk)
+    expect run_command("gather disk ledger.flot --id 0a1b2c3d")
+      == CommandResult { stderr: "flotsam: found 6 of 6 frames\n" }
+    expect contents("ledger.flot") == pages.flatten()
+    expect run_command("unpack ledger.flot -") == CommandResult { stdout: text }
+  })
+}
+
+test "gather shows the ids and writes nothing, unless one file is meant" with scenarios {
+  (arguments, message) = each(
+    ("disk -", "the image has the files 0a1b2c3d, 11223344 (--id chooses one)"),
+    ("disk out --id 7", "the image has no file 00000007, only 0a1b2c3d, 11223344"),
+    ("disk out --id 11223344 -l 5", "the image has no file 11223344, only 0a1b2c3d"),
+    ("in out", "the image has no packed file"),
+    ("in out --id 7", "the image has no packed file"),
+  )
+  with_tool(() => {
+    write_file("disk", ledger.disk)
+    write_file("out", "old")
+    expect run_command("gather {arguments}") == failure(3, message)
+    expect read_file("out") == "old"
+  })
+}
+
+test "two damaged copies mend each other, and what both lack is zeros" with scenarios {
+  first = concat([pages[0], blank, pages[2], damaged(3), pages[4], pages[5]])
+  second = concat([unrelated, blank, pages[2], pages[3], pages[4], blank])
+  with_tool(() => {
+    write_file("both", first + second)
+    expect run_command("gather both - --lost 2 --sector-size 1024") == CommandResult {
+      exit_code: 1,
+      stdout: concat([pages[0], blank, pages[2], pages[3], pages[4]]).utf8_lossy(),
+      stderr: "flotsam: found 4 frames, but not the file's last\n",
+    }
+
+    expect run_command("gather both out")
+      == CommandResult { exit_code: 1, stderr: "flotsam: found 5 of 6 frames\n" }
+  })
+}
+
+fn disagreement(block: Int, other: Int) -> CommandResult {
+  offsets = "{block * 512} and {other * 512}"
+  failure(3, "the frames at bytes {offsets} disagree (list the wrong one as lost)")
+}
+
+test "two frames with one number stop gather until one is listed" with scenarios {
+  with_tool(() => {
+    write_file("clash", concat([pages[0], pages[1], pages[2], ledger.forged, pages[2]]))
+    expect run_command("gather clash -") == disagreement(1, 3)
+    expect run_command("gather clash out -l 3").exit_code == 1
+    expect contents("out") == pages[..3].flatten()
+  })
+}
+
+test "gather writes what the model does, or shows two frames that disagree" (
+  seed: u32,
+  strokes: List<(Few, Stroke)>,
+  listed: Few,
+) with scenarios {
+  image = disks.crowded(seed, strokes)
+  own = disks.counted(image, [listed]).filter(one => one.id == 0xaaaa_0001)
+  refusals = own.flat_map(one => {
+    own
+      .filter(other => disks.disagree(own, one, other))
+      .map(other => disagreement(one.block, other.block))
+  })
+
+  with_tool(() => {
+    write_file("disk", image)
+    result = run_command("gather disk out --id aaaa0001 -l {listed}")
+    if own.is_empty() or not refusals.is_empty() {
+      expect result.exit_code == 3 and (own.is_empty() or refusals.has(result))
+      expect read_file("out") is none
+    } else {
+      file = disks.gathered(own)
+      is_whole = own.any(one => one.is_last) and file.chunks(512).all(frame => frame != blank)
+      expect result.exit_code == Int(not is_whole) and contents("out") == file
+    }
+  })
+}
+
+test "gather refuses a pipe or a bad command line before it writes" with scenarios {
+  (arguments, message) = each(
+    ("- out", "the image is read more than once, so name a file or a disk"),
+    ("packed ./packed", "an output would overwrite an input"),
+    ("packed list --lost-file list", "an output would overwrite an input"),
+    ("packed out -l x", "x isn't a sector or a range of them"),
+    ("packed out --id 123456789", "--id takes up to 8 hexadecimal digits"),
+    ("x out", "\"x\": no such file or folder"),
+  )
+  with_tool(() => {
+    write_file("list", "1")
+    expect run_command("gather {arguments}", input: packed) == failure(2, message)
+    expect contents("packed") == packed and read_file("list") == "1" and read_file("out") is none
   })
 }
