@@ -51,6 +51,23 @@ pub fn crowded(seed: Int, strokes: [(Few, Stroke)]) -> List<u8> {
   image
 }
 
+// Cuts a file into fragments of two or more frames, and shuffles them among other data.
+pub fn scattered(seed: Int, file: [u8]) -> List<u8> {
+  var rng = random.new(seed), parts = List<List<u8>>(), rest = file
+  while not rest.is_empty() {
+    wanted = 512 * (2 + rng.below(if rng.chance(0.1) { 300 } else { 3 }))
+    size = if rest.size - wanted < 1024 { rest.size } else { wanted }
+    parts.push(rest[..size])
+    rest = rest[size..]
+    if rng.chance(0.5) {
+      parts.push(if rng.chance(0.5) { blank } else { rng.bytes(1024) })
+    }
+  }
+
+  rng.shuffle(edit parts)
+  parts.flatten() + rng.bytes(rng.below(512))
+}
+
 pub data Found { block: Int, number: Int, id: Int, position: Int, is_last: Bool, bytes: List<u8> }
 
 // This only tries the low numbers that the tests' files have.

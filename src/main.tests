@@ -3,8 +3,9 @@ import server/scenarios {
   CommandResult, check_all_or_nothing, check_concurrent, read_file, read_file_bytes, run_command,
   start_command, wait, write_file,
 }
+import random
 import tasks
-import ./disks { Few, Stroke, blank }
+import ./disks { Few, Stroke, blank, frame }
 import ./holes
 import ./ledger { damaged, pages, unrelated }
 import ./model
@@ -469,7 +470,7 @@ test "gather writes what the model does, or shows two frames that disagree" (
       expect read_file("out") is none
     } else {
       file = disks.gathered(own)
-      is_whole = own.any(one => one.is_last) and file.chunks(512).all(frame => frame != blank)
+      is_whole = own.any(one => one.is_last) and file.chunks(512).all(block => block != blank)
       expect result.exit_code == Int(not is_whole) and contents("out") == file
     }
   })
@@ -488,5 +489,85 @@ test "gather refuses a pipe or a bad command line before it writes" with scenari
     write_file("list", "1")
     expect run_command("gather {arguments}", input: packed) == failure(2, message)
     expect contents("packed") == packed and read_file("list") == "1" and read_file("out") is none
+  })
+}
+
+test "however a file is scattered, gather gives it back" (seed: u32, limit: u8) with scenarios {
+  var rng = random.new(seed)
+  file = samples.packed(samples.repetitive(seed, rng.below(1 << rng.below(19))), limit)
+  with_tool(() => {
+    write_file("disk", disks.scattered(seed, file))
+    expect run_command("gather disk out").exit_code == 0
+    expect contents("out") == file
+  })
+}
+
+// Frames 0 and 1 are in blocks 0 and 1, and two later ones are in blocks 2 and 3.
+fn two_pairs(missing: Size, rise: Int, is_last: Bool) -> List<u8> {
+  concat([
+    frame(0, 0),
+    frame(1, 5000, is_last),
+    frame(2 + missing, 5000 + rise),
+    frame(3 + missing, 9000),
+  ])
+}
+
+test "the position has to rise by more than 256 for each missing frame" with scenarios {
+  missing = each(0, 1, 5)
+  with_tool(() => {
+    write_file("disk", two_pairs(missing, 256 * missing - each(0, 1, 2000), is_last: false))
+    expect run_command("gather disk -") == disagreement(1, 2)
+    write_file("disk", two_pairs(missing, 256 * missing + 1, is_last: false))
+    expect run_command("gather disk out").exit_code == 1
+    expect contents("out").size == (4 + missing) * 512
+  })
+}
+
+test "no frame may be numbered after a last one" with scenarios {
+  with_tool(() => {
+    write_file("disk", two_pairs(each(0, 3), 2000, is_last: true))
+    expect run_command("gather disk -") == disagreement(1, 2)
+    expect run_command("gather disk out -l 1").exit_code == 1
+  })
+}
+
+test "a disagreement is found anywhere in long fragments, before any is printed" with scenarios {
+  number = each(100, 127, 128, 227, 228, 299)
+  file = List.filled_by(300, i => frame(i, 1000 * i, is_last: i == 299))
+  var odd = copy file
+  odd[number] = frame(number, 1000 * (number - 1))
+  with_tool(() => {
+    write_file("disk", odd.flatten())
+    expect run_command("gather disk -") == disagreement(number - 1, number)
+
+    // The short copy in the middle mustn't hide the first one from the third.
+    write_file("disk", (file + file[50..60] + odd[100..]).flatten())
+    expect run_command("gather disk -") == disagreement(number, 210 + number)
+    expect run_command("gather disk out -l {210 + number}").exit_code == 0
+    expect contents("out") == file.flatten()
+  })
+}
+
+test "salvage recovers from a gathered file all that it would from the file itself" with scenarios {
+  with_tool(() => {
+    write_file("disk", concat([packed[2048..], unrelated, packed[..2048]]))
+    expect run_command("gather disk gathered -l 1,{packed.size / 512 - 3}").exit_code == 1
+    expect run_command("salvage gathered out map").exit_code == 1
+    expect_salvaged([0, 5])
+  })
+}
+
+test "whatever fails, gather leaves the old output or the whole new one" with scenarios {
+  with_tool(() => {
+    write_file("disk", ledger.disk + pages.flatten())
+    write_file("out", "old")
+    check_all_or_nothing("gather disk out --id 0a1b2c3d")
+  })
+}
+
+test "two gathers at once leave the output of one" with scenarios {
+  with_tool(() => {
+    write_file("disk", ledger.disk)
+    check_concurrent("gather disk out --id 0a1b2c3d", "gather disk out --id 11223344")
   })
 }
