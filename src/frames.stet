@@ -10,6 +10,8 @@
 import crc
 import ./format { id_of, is_intact, is_last_frame, payload_of, position_of }
 
+part proofs/frames
+
 must not panic
 
 pub const frame_size = 512
@@ -60,8 +62,20 @@ pub fn open(number: Size, frame: [u8]) -> (Marker, [u8])? {
 // Returns the number and the marker of a frame whose place isn't known. Every checksum fits exactly
 // one number below 2^32, so a damaged frame gets one too, as long as it has its tag.
 pub fn identify(frame: [u8]) -> (u32, Marker)? {
+  claim if result is some((number, marker)) { is_intact(number, frame) and marker.is_in(frame) }
+  claim every number in 0..1 << 32 {
+    if is_intact(number, frame) { result is some((found, _)) and found == number }
+  }
+
   if not has_tag(frame) { return none }
-  number = number_behind(frame.load_le32(0) ^ checksum(0, frame[4..]))
+  number = single_bits.number_behind(frame.load_le32(0) ^ checksum(0, frame[4..]))
+  prove every other in 0..1 << 32 {
+    if is_intact(other, frame) { other == number }
+  } by {
+    number_changes_checksum(u32(other), frame[4..])
+    shifts_differ(u32(other), number, checked_bits)
+  }
+
   (marker, _) = try open(number, frame)
   (number, marker)
 }
@@ -75,27 +89,61 @@ fn checksum(number: Size, rest: [u8]) -> u32 {
   crc.crc32c(crc.crc32c(0, u64(number).le_bytes()), rest)
 }
 
+const polynomial: u32 = 0x82f6_3b78
+const checked_bits = 8 * (8 + frame_size - 4)
+const single_bits = SingleBits()
+
+// For each bit of a checksum, the number that changes just that bit.
+type SingleBits { numbers: [u32; 32] }
+  claim every bit in 0..32 { shifted(@numbers[bit], checked_bits) == u32(1) << bit }
+
+fn SingleBits.new() -> SingleBits {
+  var numbers = [u32(0); 32]
+  for bit in 0..32 {
+    invariant every done in 0..bit { shifted(numbers[done], checked_bits) == u32(1) << done }
+
+    numbers[bit] = rewind(u32(1) << bit)
+  }
+
+  SingleBits { numbers }
+}
+
 // A CRC is linear, so a number changes the checksum by the same bits whatever the frame holds. This
 // finds the number from that change, as the xor of the numbers that cause each of its bits.
-fn number_behind(change: u32) -> u32 {
+fn SingleBits.number_behind(self, change: u32) -> u32 {
+  claim shifted(result, checked_bits) == change
+
   var number: u32 = 0
-  for bit in 0..32 { number ^= numbers_by_bit[bit] *% ((change >> bit) & 1) }
+  proof crc.shift_bits_zero(polynomial, checked_bits)
+  for bit in 0..32 {
+    invariant shifted(number, checked_bits) == low_bits(change, bit)
+
+    proof bit_is_added(number, @numbers[bit], change, bit)
+    number ^= @numbers[bit] *% ((change >> bit) & 1)
+  }
+
   number
 }
 
-const polynomial: u32 = 0x82f6_3b78
-const checked_bits = 8 * (8 + frame_size - 4)
-const numbers_by_bit = List.filled_by(32, bit => rewind(u32(1) << bit))
-
 // Runs the CRC's register backward, from the frame's end to the start of its number.
 fn rewind(register: u32) -> u32 {
+  claim shifted(result, checked_bits) == register
+
   var earlier = register
-  for _ in 0..checked_bits { earlier = rewind_one_bit(earlier) }
+  for count in 0..checked_bits {
+    invariant shifted(earlier, count) == register
+
+    earlier = rewind_one_bit(earlier)
+    proof crc.shift_bits_add(earlier, polynomial, 1, count)
+  }
+
   earlier
 }
 
 // The top bit is only set if the polynomial was xored in, which is when a 1 was shifted out.
 fn rewind_one_bit(register: u32) -> u32 {
+  claim shifted(result, 1) == register
+
   shifted_out = register >> 31
   ((register ^ (polynomial *% shifted_out)) <<% 1) | shifted_out
 }
