@@ -6,9 +6,10 @@ import ./format { Packing, frame_at, is_packed }
 import ./frames { frame_size }
 import ./gatherer
 import ./holes
+import ./images { Place, counts, is_candidate }
 import ./inventory { Holding }
 import ./packer { Packer, segment_size }
-import ./pieces { Fragment, Survey }
+import ./pieces { Fragment, Survey, is_in }
 import ./promises { has_no_hidden_damage, has_read, notices_all_damage }
 import ./salvager { Salvager }
 import ./sectors { LostSectors }
@@ -218,7 +219,17 @@ fn salvage_frames(
 
 // Returns whether it listed any file.
 pub fn scan(edit image: io.Reader, lost: LostSectors) -> Bool {
-  proved require is_unread(image)
+  proved require is_unread(image), lost.next_frame == 0
+  claim never uses Stdin except [find_fragments]
+  claim before inventory.listing(fragments) {
+    every bytes: List<u8> {
+      if reads(old image, bytes) {
+        every place: Place { is_in(fragments, place) == counts(bytes, lost, place) }
+      }
+    }
+  }
+
+  claim if succeeds { inventory.listing returned _ }
 
   fragments = find_fragments(edit image, lost)
   io.save_or_print(none, write => write(inventory.listing(fragments)))
@@ -227,6 +238,8 @@ pub fn scan(edit image: io.Reader, lost: LostSectors) -> Bool {
 
 // The output isn't opened until there's known to be a file to write.
 pub fn gather(image: io.File, out: Path?, lost: LostSectors, only_id: u32?) -> Holding {
+  proved require lost.next_frame == 0
+
   var reader = image.reader()
   plan = gatherer.plan(image, find_fragments(edit reader, lost), only_id)
   io.save_or_print(out, write => { _ = gatherer.write_frames(image, plan, write) })
@@ -234,8 +247,32 @@ pub fn gather(image: io.File, out: Path?, lost: LostSectors, only_id: u32?) -> H
 }
 
 fn find_fragments(edit image: io.Reader, lost: LostSectors) -> List<Fragment> {
+  proved require lost.next_frame == 0
+  claim every bytes: List<u8> {
+    if succeeds and reads(old image, bytes) {
+      every place: Place { is_in(result, place) == counts(bytes, lost, place) }
+    }
+  }
+
   var survey = Survey(lost)
   while image.fill(frame_size) >= frame_size {
+    invariant image.name == old image.name, image.end == old image.end
+    invariant every at: Int { survey.lost.lists(at) == lost.lists(at) }
+    invariant every bytes: List<u8> {
+      if reads(old image, bytes) {
+        image.position() == survey.lost.next_frame * frame_size and every place: Place {
+          is_in(survey.fragments, place)
+            == (place.block < survey.lost.next_frame and is_candidate(bytes, lost, place))
+        }
+      }
+    }
+
+    prove every bytes: List<u8> {
+      if reads(old image, bytes) {
+        image.buffered()[..frame_size] == frame_at(bytes, survey.lost.next_frame)
+      }
+    }
+
     survey.add(image.buffered()[..frame_size])
     image.skip(frame_size)
   }

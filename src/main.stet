@@ -182,6 +182,14 @@ fn salvage(input: Path?, output: Path?, map: Path?, options: Lost, choice: Choic
 }
 
 fn scan(image: Path?, options: Lost) -> u8 {
+  claim before commands.scan(_, given) {
+    any lost_ranges(_, _) returned ranges {
+      every block: Int {
+        given.lists(block) == sectors.is_listed(ranges, options.sector_size, block)
+      }
+    }
+  }
+
   claim if succeeds { commands.scan returned _ }
 
   lost = LostSectors(lost_ranges(options, [none]), options.sector_size)
@@ -190,6 +198,22 @@ fn scan(image: Path?, options: Lost) -> u8 {
 }
 
 fn gather(image: Path?, output: Path?, options: Lost, choice: Choice) -> u8 {
+  claim before commands.gather(_, _, given, _) {
+    any lost_ranges(_, _) returned ranges {
+      every block: Int {
+        given.lists(block) == sectors.is_listed(ranges, options.sector_size, block)
+      }
+    }
+  }
+
+  claim before commands.gather(_, _, _, given) {
+    if choice.id is none {
+      given is none
+    } else {
+      any parse_id(_) returned id { given == id }
+    }
+  }
+
   claim if succeeds { commands.gather returned _ }
 
   lost = LostSectors(lost_ranges(options, [output]), options.sector_size)
