@@ -4,12 +4,12 @@ import system
 import ./decoder { Decoder, Refusal }
 import ./format { Packing, frame_at, is_packed }
 import ./frames { frame_size }
-import ./gatherer
+import ./gatherer { Obstacle }
 import ./holes
-import ./images { Place, counts, is_candidate }
+import ./images { Place, all_agree, is_candidate, is_gathered, is_meant }
 import ./inventory { Holding }
 import ./packer { Packer, segment_size }
-import ./pieces { Fragment, Survey, is_in }
+import ./pieces { Fragment, Survey, are_found_in, is_in }
 import ./promises { has_no_hidden_damage, has_read, notices_all_damage }
 import ./salvager { Salvager }
 import ./sectors { LostSectors }
@@ -223,9 +223,7 @@ pub fn scan(edit image: io.Reader, lost: LostSectors) -> Bool {
   claim never uses Stdin except [find_fragments]
   claim before inventory.listing(fragments) {
     every bytes: List<u8> {
-      if reads(old image, bytes) {
-        every place: Place { is_in(fragments, place) == counts(bytes, lost, place) }
-      }
+      if reads(old image, bytes) { are_found_in(fragments, bytes, lost) }
     }
   }
 
@@ -239,6 +237,34 @@ pub fn scan(edit image: io.Reader, lost: LostSectors) -> Bool {
 // The output isn't opened until there's known to be a file to write.
 pub fn gather(image: io.File, out: Path?, lost: LostSectors, only_id: u32?) -> Holding {
   proved require lost.next_frame == 0
+  claim before io.save_or_print(_, _) { gatherer.plan returned _ }
+  claim gatherer.write_frames.calls.size <= 1
+
+  // What it writes is the file that was meant.
+  claim if succeeds {
+    any gatherer.write_frames(_, _, _) returned output {
+      every bytes: List<u8> {
+        if io.holds(image.name, bytes) and bytes.size <= system.no_limit {
+          any file_id: Int {
+            is_meant(bytes, lost, only_id, file_id)
+              and is_gathered(output.bytes, bytes, lost, file_id)
+          }
+        }
+      }
+    }
+  }
+
+  // It never refuses a file whose frames agree.
+  claim every bytes: List<u8> {
+    every file_id: Int {
+      if io.holds(image.name, bytes)
+          and bytes.size <= system.no_limit
+          and is_meant(bytes, lost, only_id, file_id)
+          and all_agree(bytes, lost, file_id) {
+        never fails Obstacle(_)
+      }
+    }
+  }
 
   var reader = image.reader()
   plan = gatherer.plan(image, find_fragments(edit reader, lost), only_id)
@@ -249,9 +275,7 @@ pub fn gather(image: io.File, out: Path?, lost: LostSectors, only_id: u32?) -> H
 fn find_fragments(edit image: io.Reader, lost: LostSectors) -> List<Fragment> {
   proved require lost.next_frame == 0
   claim every bytes: List<u8> {
-    if succeeds and reads(old image, bytes) {
-      every place: Place { is_in(result, place) == counts(bytes, lost, place) }
-    }
+    if succeeds and reads(old image, bytes) { are_found_in(result, bytes, lost) }
   }
 
   var survey = Survey(lost)

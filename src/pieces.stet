@@ -3,7 +3,7 @@
 // Even a damaged block's checksum fits some frame number, so a block is only a candidate until
 // another one bears it out, by having the same id and lying the same distance from its own place.
 import ./frames { frame_size }
-import ./images { Place }
+import ./images { Place, counts }
 import ./sectors { LostSectors }
 
 part proofs/pieces
@@ -31,6 +31,11 @@ pub spec fn Fragment.has(self, place: Place) -> Bool {
 
 pub spec fn is_in(fragments: [Fragment], place: Place) -> Bool {
   any fragment in fragments { fragment.has(place) }
+}
+
+// Whether the fragments have just the image's blocks that count.
+pub spec fn are_found_in(fragments: [Fragment], image: [u8], lost: LostSectors) -> Bool {
+  every place: Place { is_in(fragments, place) == counts(image, lost, place) }
 }
 
 pub spec fn is_borne_out(fragments: [Fragment], place: Place) -> Bool {
