@@ -3,11 +3,13 @@
 // These say what such a salvager has made of such a file. None of this is built.
 import ./decoder { Decoder }
 import ./format {
-  Contents, Packing, Source, contents_of, file_sources, frame_at, frame_sources, id_of, is_intact,
-  is_packed, lost_sources, payload_sources, placed_sources, value_of,
+  Contents, Packing, Source, contents_of, file_sources, frame_at, frame_sources, has_markers, id_of,
+  is_intact, is_packed, lost_sources, payload_sources, placed_sources, position_of, value_of,
 }
 import ./holes { is_in_hole }
+import ./images { Place, all_agree, counts, is_candidate, is_gathered, is_meant }
 import ./salvager { Salvager }
+import ./sectors { LostSectors }
 import ./tokens { max_length, max_span }
 
 part proofs/promises
@@ -135,5 +137,82 @@ pub spec fn has_no_hidden_damage(image: [u8], file: [u8]) -> Bool {
   every number in 0..image.size / 512 {
     frame_at(image, number) == frame_at(file, number)
       or not is_intact(number, frame_at(image, number))
+  }
+}
+
+// Whether a file's positions rise as fast as scan and gather expect. That pack's do is only tested.
+spec fn is_spaced_out(file: [u8]) -> Bool {
+  every number in 0..file.size / 512 {
+    position_of(frame_at(file, number)) >= 256 * number and every earlier in 0..number {
+      position_of(frame_at(file, number)) - position_of(frame_at(file, earlier))
+        > 256 * (number - earlier - 1)
+    }
+  }
+}
+
+// Whether this block isn't listed, and has the file's frame with this number.
+spec fn lies_at(file: [u8], number: Int, image: [u8], lost: LostSectors, block: Int) -> Bool {
+  0 <= number < file.size / 512
+    and block >= 0
+    and not lost.lists(block)
+    and frame_at(image, block) == frame_at(file, number)
+}
+
+// Whether this frame is at this block, in a fragment of two or more, or is all of the file.
+spec fn is_in_fragment(
+  file: [u8],
+  number: Int,
+  image: [u8],
+  lost: LostSectors,
+  block: Int,
+) -> Bool {
+  lies_at(file, number, image, lost, block)
+    and (file.size == 512
+      or lies_at(file, number - 1, image, lost, block - 1)
+      or lies_at(file, number + 1, image, lost, block + 1))
+}
+
+// However an undamaged file is scattered, in fragments of two or more frames, gather gives it back
+// exactly. In commands.stet, gather claims not to refuse a file that `is_meant` if its frames
+// `all_agree`, and to write what `is_gathered`.
+pub proof fn scattered_files_come_back(
+  file: [u8],
+  file_id: u32,
+  image: [u8],
+  lost: LostSectors,
+  only_id: u32?,
+) {
+  require 0 < file.size <= 1 << 41,
+    has_markers(file, file_id, is_finished: true),
+    is_spaced_out(file)
+  require every number in 0..file.size / 512 {
+    any block: Int { is_in_fragment(file, number, image, lost, block) }
+  }
+
+  // Nothing else passes for one of its frames, and if no id is chosen, no other file counts.
+  require only_id is none or only_id == file_id
+  require every place: Place {
+    if counts(image, lost, place) and (place.file_id == file_id or only_id is none) {
+      lies_at(file, place.number, image, lost, place.block)
+    }
+  }
+
+  claim is_meant(image, lost, only_id, file_id), all_agree(image, lost, file_id)
+  claim every output: List<u8> {
+    if is_gathered(output, image, lost, file_id) { output == file }
+  }
+
+  prove every number in 0..file.size / 512 { images.has_frame(image, lost, file_id, number) } by {
+    fragments_count(file, file_id, image, lost, number)
+  }
+
+  prove images.has_frame(image, lost, file_id, 0)
+    and images.has_frame(image, lost, file_id, file.size / 512 - 1)
+  prove every output: List<u8> {
+    if is_gathered(output, image, lost, file_id) { output == file }
+  } by {
+    prove output.size == file.size
+    prove every number in 0..file.size / 512 { frame_at(output, number) == frame_at(file, number) }
+    same_frames_are_same_file(output, file)
   }
 }

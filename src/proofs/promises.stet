@@ -243,3 +243,48 @@ pub proof fn next_frame_is_taken(salvager: Salvager, start: Salvager) {
     own_frames_are_taken(salvager, packing.file, packing.original, packing.file_id, packing.limit)
   }
 }
+
+proof fn fragments_count(file: [u8], file_id: u32, image: [u8], lost: LostSectors, number: Int) {
+  require file.size <= 1 << 41, has_markers(file, file_id, is_finished: true), is_spaced_out(file)
+  require any block: Int { is_in_fragment(file, number, image, lost, block) }
+  claim images.has_frame(image, lost, file_id, number)
+
+  prove every block: Int {
+    if is_in_fragment(file, number, image, lost, block) {
+      counts(image, lost, Place { block, file_id, number })
+    }
+  } by {
+    own_frame_is_candidate(file, image, lost, Place { block, file_id, number })
+    own_frame_is_candidate(file, image, lost, Place {
+      block: block - 1,
+      file_id,
+      number: number - 1,
+    })
+
+    own_frame_is_candidate(file, image, lost, Place {
+      block: block + 1,
+      file_id,
+      number: number + 1,
+    })
+  }
+}
+
+proof fn own_frame_is_candidate(file: [u8], image: [u8], lost: LostSectors, place: Place) {
+  require file.size <= 1 << 41,
+    has_markers(file, place.file_id, is_finished: true),
+    is_spaced_out(file)
+  claim if lies_at(file, place.number, image, lost, place.block) {
+    is_candidate(image, lost, place)
+  }
+}
+
+proof fn same_frames_are_same_file(a: [u8], b: [u8]) {
+  require a.size == b.size, a.size % 512 == 0
+  require every number in 0..a.size / 512 { frame_at(a, number) == frame_at(b, number) }
+  claim a == b
+
+  prove every at in 0..a.size { a[at] == b[at] } by {
+    prove frame_at(a, at / 512) == frame_at(b, at / 512)
+    prove a[at] == frame_at(a, at / 512)[at % 512] and b[at] == frame_at(b, at / 512)[at % 512]
+  }
+}
