@@ -116,6 +116,7 @@ fn SingleBits.number_behind(self, change: u32) -> u32 {
   var number: u32 = 0
   proof crc.shift_bits_zero(polynomial, checked_bits)
   for bit in 0..32 {
+    // The number so far accounts for the change's low bits.
     invariant shifted(number, checked_bits) == low_bits(change, bit)
 
     proof bit_is_added(number, @numbers[bit], change, bit)
@@ -131,6 +132,7 @@ fn rewind(register: u32) -> u32 {
 
   var earlier = register
   for count in 0..checked_bits {
+    // Running it forward again would undo the steps so far.
     invariant shifted(earlier, count) == register
 
     earlier = rewind_one_bit(earlier)

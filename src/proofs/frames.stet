@@ -37,65 +37,14 @@ proof fn number_changes_checksum(number: u32, rest: [u8]) {
 
   spec start = fed(0xffff_ffff, u64(0).le_bytes(), 8)
   spec own_start = fed(0xffff_ffff, u64(number).le_bytes(), 8)
-  number_is_fed(number, 8)
   prove own_start == start ^ shifted(number, 64)
   change_is_carried(start, shifted(number, 64), rest, rest.size)
   crc.shift_bits_add(number, polynomial, 64, 8 * rest.size)
-  prove fed(own_start, rest, rest.size)
-    == fed(start, rest, rest.size) ^ shifted(number, checked_bits)
-  prove crc.crc32c_of(crc.crc32c_of(0, u64(number).le_bytes()), rest)
-    == ~fed(own_start, rest, rest.size)
-  prove crc.crc32c_of(crc.crc32c_of(0, u64(0).le_bytes()), rest) == ~fed(start, rest, rest.size)
   inversions_cancel(fed(start, rest, rest.size), shifted(number, checked_bits))
 }
 
 proof fn inversions_cancel(register: u32, change: u32) {
   claim ~(register ^ change) ^ ~register == change by bits
-}
-
-// Feeding in a number's bytes is like having it in the register from the start.
-proof fn number_is_fed(number: u32, count: Int) {
-  require 0 <= count <= 8
-  decreases count
-  claim fed(0xffff_ffff, u64(number).le_bytes(), count)
-    == fed(0xffff_ffff, u64(0).le_bytes(), count)
-      ^ shifted(number, 8 * count)
-      ^ unfed(number, count)
-
-  if count > 0 {
-    number_is_fed(number, count - 1)
-    spec plain = fed(0xffff_ffff, u64(0).le_bytes(), count - 1)
-    spec change = shifted(number, 8 * (count - 1))
-    spec left = unfed(number, count - 1)
-    next_byte(number, count - 1)
-    prove fed(0xffff_ffff, u64(0).le_bytes(), count) == shifted(plain, 8)
-    prove fed(0xffff_ffff, u64(number).le_bytes(), count)
-      == shifted(plain ^ change ^ left ^ u32(u8.wrap(left)), 8)
-    low_byte_cancels(plain, change, left)
-    crc.shift_bits_add(number, polynomial, 8 * (count - 1), 8)
-  }
-}
-
-// What's left of a number after this many of its bytes.
-spec fn unfed(number: u32, count: Int) -> u32 {
-  if 0 <= count < 4 { number >> (8 * count) } else { 0 }
-}
-
-proof fn next_byte(number: u32, at: Int) {
-  require 0 <= at < 8
-  claim u64(number).le_bytes()[at] == u8.wrap(unfed(number, at)) by { cases at }
-  claim unfed(number, at + 1) == unfed(number, at) >> 8 by { cases at }
-}
-
-proof fn low_byte_cancels(plain: u32, change: u32, left: u32) {
-  claim shifted(plain ^ change ^ left ^ u32(u8.wrap(left)), 8)
-    == shifted(plain, 8) ^ shifted(change, 8) ^ (left >> 8)
-
-  prove plain ^ change ^ left ^ u32(u8.wrap(left)) == plain ^ change ^ (left & 0xffff_ff00) by bits
-
-  crc.shift_byte_splits(left, polynomial)
-  crc.shift_bits_xor(plain, change, polynomial, 8)
-  crc.shift_bits_xor(plain ^ change, left & 0xffff_ff00, polynomial, 8)
 }
 
 proof fn change_is_carried(register: u32, change: u32, data: [u8], count: Int) {
@@ -117,10 +66,6 @@ proof fn change_is_carried(register: u32, change: u32, data: [u8], count: Int) {
 
 proof fn byte_carries_change(register: u32, change: u32, byte: u32) {
   claim shifted(register ^ change ^ byte, 8) == shifted(register ^ byte, 8) ^ shifted(change, 8)
-
-  prove register ^ change ^ byte == register ^ byte ^ change by bits
-
-  crc.shift_bits_xor(register ^ byte, change, polynomial, 8)
 }
 
 spec fn low_bits(bits: u32, count: Int) -> u32 {

@@ -90,12 +90,6 @@ proof fn frame_is_added(output: [u8], frame: [u8], fragments: [Fragment]) {
       is_laid_out(output + frame, fragments, image)
     }
   }
-
-  prove every number in 0..output.size / 512 {
-    frame_at(output + frame, number) == frame_at(output, number)
-  }
-
-  prove frame_at(output + frame, output.size / 512) == frame
 }
 
 proof fn choice_is_meant(fragments: [Fragment], only_id: u32?) {

@@ -285,6 +285,5 @@ proof fn same_frames_are_same_file(a: [u8], b: [u8]) {
 
   prove every at in 0..a.size { a[at] == b[at] } by {
     prove frame_at(a, at / 512) == frame_at(b, at / 512)
-    prove a[at] == frame_at(a, at / 512)[at % 512] and b[at] == frame_at(b, at / 512)[at % 512]
   }
 }
