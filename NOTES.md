@@ -2,8 +2,13 @@
 
 ## Open questions
 - **Should a lone frame count if it fills a gap?** As the ticket says, it doesn't. So a file whose
-  last frame has a cluster to itself, away from the rest, is gathered without it, though it's intact.
-  The frames on either side of a gap could be its witnesses, at more risk of believing damage.
+  last frame has a cluster to itself, away from the rest, is gathered without it, though it's
+  intact. The frames on either side of a gap could be its witnesses, at more risk of believing
+  damage.
+- **Should gather refuse a huge gap?** One stuck bit, high in the positions of two frames that
+  touch, can make them a piece with numbers in the billions. If the last frame is lost, nothing
+  disagrees with them, and gather writes up to 2 TiB of zeros first, as the ticket says. A limit
+  could stop it.
 
 ## Rules that must always hold
 1. A byte that's reported as recovered equals the original, and sits at its original position.
@@ -24,8 +29,8 @@
 - The chain limit is from 0 to 255, and an input is smaller than 256 TiB.
 - The limit counts the copies between a byte and its literal, so 0 allows none. A copy that overlaps
   its source is one step, however often it repeats.
-- A list has decimal numbers and ranges, between commas, spaces or lines. `#` starts a comment, which
-  ends at the next LF or CR.
+- A list has decimal numbers and ranges, between commas, spaces or lines. `#` starts a comment,
+  which ends at the next LF or CR.
 - A frame is lost whole if any of it is damaged, missing or in a listed sector.
 - Salvage needs each frame in its place, so it gives up all that follows a sector that was left out.
 - Listed sectors are read too, and a read error stops any command.
@@ -52,7 +57,8 @@
   names only turn out to be one file once the data is saved, salvage keeps that and exits with 2.
 - Scan and gather ignore a short last block, any block that overlaps a listed sector, and any frame
   whose piece has neither a second frame nor frame 0. Those never witness or disagree with another.
-- Their memory may grow with the pieces and the damage, but not with a piece's length.
+- Their memory may grow with the pieces and the damage, but not with a piece's length. Each gap
+  within a piece counts as damage for that, even if another piece has the missing frames.
 - Scan prints its heading even if it lists nothing. It lists a file even if its frames disagree.
 - Gather reads its image more than once, so that has to be a file or a disk. It may be `-` only if
   standard input is such a file, unread and not open for writing. Anything else exits with 2.

@@ -1,4 +1,4 @@
-// The list of lost sectors. They're counted from 0 at the start of the packed file.
+// The list of lost sectors. They're counted from 0 at the start of the input.
 import ./frames { frame_size }
 
 pub type SectorSize = Int where it >= 1
