@@ -1,14 +1,7 @@
 # Notes
 
 ## Open questions
-- **Should a lone frame count if it fills a gap?** As the ticket says, it doesn't. So a file whose
-  last frame has a cluster to itself, away from the rest, is gathered without it, though it's
-  intact. The frames on either side of a gap could be its witnesses, at more risk of believing
-  damage.
-- **Should gather refuse a huge gap?** One stuck bit, high in the positions of two frames that
-  touch, can make them a piece with numbers in the billions. If the last frame is lost, nothing
-  disagrees with them, and gather writes up to 2 TiB of zeros first, as the ticket says. A limit
-  could stop it.
+None.
 
 ## Rules that must always hold
 1. A byte that's reported as recovered equals the original, and sits at its original position.
@@ -22,9 +15,18 @@
    otherwise only zeros.
 9. However an undamaged file is scattered, in fragments of two or more frames, gather gives it back
    exactly.
+10. With `--repeatable`, the same contents and limit give the same bytes, wherever and whenever I
+    pack them.
+11. Two damaged copies that were packed that way separately mend each other in gather, just as two
+    copies of one packed file do.
 
 ## Other rules
-- Packing the same input twice gives different bytes, because each packed file has a random id.
+- Without `--repeatable`, packing the same input twice gives different bytes, because each packed
+  file has a random id.
+- With it, the id comes from all of the contents and the limit, so that rule 1 still holds between
+  two versions of a file. A later program that packs differently has to give different ids too.
+- `pack --repeatable` reads its input twice. It refuses `-` even if standard input is a file, and
+  any character device. If the two readings differ, it exits with 2. New dates alone don't stop it.
 - A packed file is a whole number of 512-byte frames, so even an empty input takes 512 bytes.
 - The chain limit is from 0 to 255, and an input is smaller than 256 TiB.
 - The limit counts the copies between a byte and its literal, so 0 allows none. A copy that overlaps
