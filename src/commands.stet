@@ -2,6 +2,7 @@
 import io
 import system
 import ./decoder { Decoder, Refusal }
+import ./fingerprints { Fingerprint }
 import ./format { Packing, frame_at, is_packed }
 import ./frames { frame_size }
 import ./gatherer { Obstacle }
@@ -45,6 +46,27 @@ pub fn pack(edit input: io.Reader, out: Path?, chain_limit: u8) {
   // It's random so that even two versions of one file can be told apart.
   file_id = u32(Random.below(1 << 32))
   io.save_or_print(out, write => { _ = pack_batches(edit input, file_id, chain_limit, write) })
+}
+
+// Every frame has the id, which depends on all of the input. So that's read twice.
+pub fn pack_repeatably(input: io.File, out: Path?, chain_limit: u8) {
+  io.save_or_print(out, write => {
+    // Both stop at the file's present size, even if it grows.
+    var first_reading = input.reader(), second_reading = input.reader()
+    file_id = fingerprint_of(first_reading, chain_limit).file_id()
+    _ = pack_batches(edit second_reading, file_id, chain_limit, write)
+  })
+}
+
+fn fingerprint_of(take input: io.Reader, chain_limit: u8) -> Fingerprint {
+  var fingerprint = Fingerprint(chain_limit)
+  while input.fill(batch_size + 1) > batch_size {
+    fingerprint.add(input.buffered()[..batch_size])
+    input.skip(batch_size)
+  }
+
+  fingerprint.add(input.buffered())
+  fingerprint
 }
 
 fn pack_batches(

@@ -22,6 +22,8 @@ type Command =
 
 data Pack {
   chain_limit: u8 = 4,  // the most copies between a byte and its literal, from 0 to 255
+  // give the same bytes for the same contents and limit (INPUT can't be - or a pipe)
+  repeatable: Bool,
 }
 
 data Lost {
@@ -50,6 +52,10 @@ const exit_refused: u8 = 3
 
 const read_once = Misuse { message: "the image is read more than once, so name a file or a disk" }
 
+const not_repeatable = Misuse {
+  message: "--repeatable reads the input twice, so name a file or a disk",
+}
+
 // Opens an input, unless writing one of the outputs would replace it. None is a standard stream.
 fn open_input(path: Path?, outputs: [Path?]) -> io.Reader {
   claim if succeeds { commands.is_unread(result) }
@@ -69,16 +75,16 @@ fn open_input(path: Path?, outputs: [Path?]) -> io.Reader {
 }
 
 // The same, for an input that has to be read more than once.
-fn open_image(path: Path?, outputs: [Path?]) -> io.File {
+fn open_to_reread(path: Path?, outputs: [Path?], if_stream: Misuse) -> io.File {
   opened = if path is some(named) { io.open(named) } else { io.open_stdin() }
-  image = take opened else {
+  file = take opened else {
     refuse_to_replace_stdin(outputs)
-    fail read_once
+    fail if_stream
   }
 
-  refuse_to_replace(image.stat(), outputs)
-  if image.stat().kind is not :file | :block_device { fail read_once }
-  image
+  refuse_to_replace(file.stat(), outputs)
+  if file.stat().kind is not :file | :block_device { fail if_stream }
+  file
 }
 
 // Standard input may be a file that `open_stdin` won't open, as it was partly read or is open for
@@ -218,7 +224,7 @@ fn gather(image: Path?, output: Path?, options: Lost, choice: Choice) -> u8 {
 
   lost = LostSectors(lost_ranges(options, [output]), options.sector_size)
   only_id = choice.id.map(id => parse_id(id))
-  file = open_image(image, [output])
+  file = open_to_reread(image, [output], if_stream: read_once)
   is_quiet = destinations.gets_messages(output)
   holding = commands.gather(file, output, lost, only_id)
   if not is_quiet { io.print_error("flotsam: {holding.summary()}") }
@@ -230,8 +236,13 @@ fn run(command: Command) -> u8 {
     command is :pack(_, _, options) and limit == options.chain_limit
   }
 
+  claim before commands.pack_repeatably(_, _, limit) {
+    command is :pack(_, _, options) and limit == options.chain_limit
+  }
+
   claim if succeeds {
     match command {
+      :pack(_, _, options) if options.repeatable => commands.pack_repeatably returned _
       :pack(_, _, _) => commands.pack returned _
       :unpack(_, _) => commands.unpack returned _
       :salvage(_, _, _, _, _) => any salvage(_, _, _, _, _) returned code { result == code }
@@ -243,6 +254,13 @@ fn run(command: Command) -> u8 {
   claim never uses packer.Packer.add except [commands.pack_batches]
 
   match command {
+    :pack(input, output, options) if options.repeatable => {
+      file = open_to_reread(input.path(), [output.path()], if_stream: not_repeatable)
+
+      // A dash is refused even if standard input is a file.
+      if input.path() is none { fail not_repeatable }
+      commands.pack_repeatably(file, output.path(), options.chain_limit)
+    }
     :pack(input, output, options) => {
       var reader = open_input(input.path(), [output.path()])
       commands.pack(edit reader, output.path(), options.chain_limit)
