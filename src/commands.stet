@@ -38,14 +38,16 @@ pub fn pack(edit input: io.Reader, out: Path?, chain_limit: u8) {
   proved require is_unread(input)
   claim if succeeds { pack_batches returned _ }
   claim never uses Stdin except [pack_batches]
-  claim before pack_batches(_, id, limit, _) {
+  claim before pack_batches(_, id, limit, _, _) {
     limit == chain_limit
       and any Random.below(choices) returned drawn { choices == 1 << 32 and drawn == id }
   }
 
   // It's random so that even two versions of one file can be told apart.
   file_id = u32(Random.below(1 << 32))
-  io.save_or_print(out, write => { _ = pack_batches(edit input, file_id, chain_limit, write) })
+  io.save_or_print(out, write => {
+    _ = pack_batches(edit input, file_id, chain_limit, check: (_, _) => {}, write)
+  })
 }
 
 // Every frame has the id, which depends on all of the input. So that's read twice.
@@ -53,8 +55,14 @@ pub fn pack_repeatably(input: io.File, out: Path?, chain_limit: u8) {
   io.save_or_print(out, write => {
     // Both stop at the file's present size, even if it grows.
     var first_reading = input.reader(), second_reading = input.reader()
-    file_id = fingerprint_of(first_reading, chain_limit).file_id()
-    _ = pack_batches(edit second_reading, file_id, chain_limit, write)
+    first = fingerprint_of(first_reading, chain_limit)
+    var second = Fingerprint(chain_limit)
+
+    // New bytes under the old id could later pass for part of the old version's packed file.
+    _ = pack_batches(edit second_reading, first.file_id(), chain_limit, (batch, is_last) => {
+      second.add(batch)
+      if not second.agrees_with(first, is_last) { fail input.error(:changed) }
+    }, write)
   })
 }
 
@@ -69,10 +77,12 @@ fn fingerprint_of(take input: io.Reader, chain_limit: u8) -> Fingerprint {
   fingerprint
 }
 
+// Each batch goes to `check` before it's packed, with whether it's the last.
 fn pack_batches(
   edit input: io.Reader,
   file_id: u32,
   chain_limit: u8,
+  check: fn([u8], Bool) fails io.Error,
   write: fn([u8]) fails io.Error,
 ) -> Transcript {
   claim every original: List<u8> {
@@ -93,10 +103,12 @@ fn pack_batches(
       }
     }
 
+    check(input.buffered()[..batch_size], false)
     output.send(packer.add(input.buffered()[..batch_size], is_last: false), write)
     input.skip(batch_size)
   }
 
+  check(input.buffered(), true)
   output.send(packer.add(input.buffered(), is_last: true), write)
   output
 }

@@ -11,10 +11,16 @@ const packing_version: u64 = 1
 
 // A hash of the input so far. A CRC wouldn't do, since it's the same for all versions of a block
 // that ends in its own CRC.
-pub type Fingerprint { hash: u64 }
+pub type Fingerprint {
+  hash: u64,
+  batch_count: Size = 0,
+  checkpoints: List<u32> = [],  // the hash's low bits after each of the first batches
+  max_checkpoints: Size,
+}
 
-pub fn Fingerprint.new(chain_limit: u8) -> Fingerprint {
-  Fingerprint { hash: packing_version * 256 + u64(chain_limit) }
+// By default the checkpoints cover 16 TiB of input, and take at most 4 MiB.
+pub fn Fingerprint.new(chain_limit: u8, max_checkpoints: Size = 1 << 20) -> Fingerprint {
+  Fingerprint { hash: packing_version * 256 + u64(chain_limit), max_checkpoints }
 }
 
 // The result depends on where the input is cut into batches, but not on the number of cores.
@@ -23,6 +29,16 @@ pub fn Fingerprint.add(edit self, batch: [u8]) {
   var summary = List<u8>()
   for hash in hashes { summary.put_le64(hash) }
   @hash = xxh.xxh64(summary, seed: @hash)
+  @batch_count += 1
+  if @checkpoints.size < @max_checkpoints { @checkpoints.push(u32.wrap(@hash)) }
 }
 
 pub fn Fingerprint.file_id(self) -> u32 { u32.wrap(@hash) }
+
+// Whether a second reading has so far found what the first did. A change beyond the checkpoints
+// only shows at the last batch.
+pub fn Fingerprint.agrees_with(self, first: Fingerprint, is_last: Bool) -> Bool {
+  if is_last { return self == first }
+  @batch_count < first.batch_count
+    and @checkpoints.last() == first.checkpoints.first_items(@batch_count).last()
+}

@@ -43,3 +43,35 @@ test "every bit of the id varies, between inputs that differ only in size or hav
 
   expect ids.size == 100 and in_some == u32.max_value() and in_all == 0
 }
+
+// Takes each word as a batch, and returns the index of the first that's refused on a second
+// reading.
+fn first_refused(before: Str, after: Str, max_checkpoints: Size = 10) -> Int? {
+  var first = Fingerprint(4, max_checkpoints), second = Fingerprint(4, max_checkpoints)
+  for batch in before.words() { first.add(batch) }
+  expect first.checkpoints.size <= max_checkpoints
+
+  batches = after.words().list()
+  for i, batch in batches {
+    second.add(batch)
+    if not second.agrees_with(first, is_last: i == batches.size - 1) { return i }
+  }
+
+  none
+}
+
+test "a second reading is refused at the first batch that would be packed differently" {
+  expect first_refused("a b c", "a b c") is none
+  expect first_refused("a b c", "x b c") == 0
+  expect first_refused("a b c", "a x c") == 1
+  expect first_refused("a b c", "a b x") == 2
+  expect first_refused("a b c", "a b") == 1
+  expect first_refused("a b c", "a b c d") == 2
+}
+
+test "beyond the checkpoints, a change is still refused by the last batch" {
+  expect first_refused("a b c d", "a b c d", max_checkpoints: 2) is none
+  expect first_refused("a b c d", "a x c d", max_checkpoints: 2) == 1
+  expect first_refused("a b c d", "a b x d", max_checkpoints: 2) == 3
+  expect first_refused("a b c d", "a b c d e", max_checkpoints: 2) == 3
+}

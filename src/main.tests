@@ -1,9 +1,10 @@
 // These tests run the real main on a simulated machine.
 import server/scenarios {
-  CommandResult, check_all_or_nothing, check_concurrent, read_file, read_file_bytes, run_command,
-  start_command, wait, write_file,
+  CommandResult, check_all_or_nothing, check_concurrent, main_host, read_file, read_file_bytes,
+  run_command, start_command, wait, write_file,
 }
 import random
+import sim
 import tasks
 import ./disks { Few, Stroke, blank, frame }
 import ./holes
@@ -320,6 +321,38 @@ test "repeatable packs of other contents or at another limit are never mixed" wi
     for command in ["unpack mix out", "salvage mix out map", "gather mix out"] {
       expect run_command(command).exit_code == 3
     }
+  })
+}
+
+test "an input that changes during a repeatable pack never gets another's id" with scenarios {
+  changed = original.map(byte => byte ^ 1)
+  with_tool(() => {
+    write_file("changed", changed)
+    expect run_command("pack in before --repeatable") == CommandResult {}
+    expect run_command("pack changed after --repeatable") == CommandResult {}
+
+    var refusals = 0
+    for operation in 1..100 {
+      write_file("in", original)
+      write_file("out", "old")
+      (result, change) = sim.pause_at_file_operation(
+        operation,
+        1m,
+        () => run_command("pack in out --repeatable"),
+        _ => main_host().edit_disk(disk => { disk.files["in"] = changed }),
+      )
+
+      if change is none { break }
+      if result == CommandResult {} {
+        expect contents("out") == contents("before") or contents("out") == contents("after")
+      } else {
+        expect result == failure(2, "\"in\": it has changed since it was read")
+          and read_file("out") == "old"
+        refusals += 1
+      }
+    }
+
+    expect refusals > 0
   })
 }
 
