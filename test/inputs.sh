@@ -17,7 +17,8 @@ skip_a_byte() {
 failures=0
 for command in 'pack IN OUT' 'unpack IN OUT' 'salvage IN OUT map' 'salvage IN data OUT' \
   'salvage packed OUT map --lost-file IN' 'salvage packed data OUT --lost-file IN' 'scan IN OUT' \
-  'scan packed OUT --lost-file IN' 'gather IN OUT' 'gather packed OUT --lost-file IN'; do
+  'scan packed OUT --lost-file IN' 'gather IN OUT' 'gather packed OUT --lost-file IN' \
+  'pack IN OUT --repeatable'; do
   case $command in *--lost-file*) contents=list ;; *) contents=packed ;; esac
   for input in file soft hard '- < file' '- <> file' '/dev/stdin < file' '/dev/fd/4 4< file'; do
     case "$contents $input" in 'list -'*) continue ;; esac  # A list can't be a dash.
