@@ -2,7 +2,7 @@
 import io
 import system
 import ./decoder { Decoder, Refusal }
-import ./fingerprints { Fingerprint }
+import ./fingerprints { Fingerprint, hash_of, seed_of }
 import ./format { Packing, frame_at, is_packed }
 import ./frames { frame_size }
 import ./gatherer { Obstacle }
@@ -52,6 +52,22 @@ pub fn pack(edit input: io.Reader, out: Path?, chain_limit: u8) {
 
 // Every frame has the id, which depends on all of the input. So that's read twice.
 pub fn pack_repeatably(input: io.File, out: Path?, chain_limit: u8) {
+  claim if succeeds { pack_batches returned _ }
+  claim pack_batches.calls.size <= 1
+
+  // It packs all of the input, with an id that depends only on that and the limit.
+  claim before pack_batches(reader, _, limit, _, _) {
+    is_unread(reader) and reader.name == input.name and limit == chain_limit
+  }
+
+  claim before pack_batches(_, id, _, _, _) {
+    every original: List<u8> {
+      if io.holds(input.name, original) and original.size <= system.no_limit {
+        id == u32.wrap(hash_of(original, batch_size, seed_of(chain_limit)))
+      }
+    }
+  }
+
   io.save_or_print(out, write => {
     // Both stop at the file's present size, even if it grows.
     var first_reading = input.reader(), second_reading = input.reader()
@@ -67,8 +83,23 @@ pub fn pack_repeatably(input: io.File, out: Path?, chain_limit: u8) {
 }
 
 fn fingerprint_of(take input: io.Reader, chain_limit: u8) -> Fingerprint {
+  claim every original: List<u8> {
+    if succeeds and reads(old input, original) {
+      result.hash == hash_of(original, batch_size, seed_of(chain_limit))
+    }
+  }
+
   var fingerprint = Fingerprint(chain_limit)
   while input.fill(batch_size + 1) > batch_size {
+    invariant input.name == old input.name, input.end == old input.end
+    invariant every original: List<u8> {
+      if reads(old input, original) {
+        input.position() <= original.size
+          and hash_of(original[input.position()..], batch_size, fingerprint.hash)
+            == hash_of(original, batch_size, seed_of(chain_limit))
+      }
+    }
+
     fingerprint.add(input.buffered()[..batch_size])
     input.skip(batch_size)
   }
@@ -88,6 +119,16 @@ fn pack_batches(
   claim every original: List<u8> {
     if succeeds and reads(old input, original) {
       is_packed(result.bytes, original, file_id, chain_limit)
+    }
+  }
+
+  // Where the batches are cut doesn't depend on how the reads fell.
+  claim before Packer.add(packer, batch, is_last) {
+    every original: List<u8> {
+      if reads(old input, original) {
+        batch == original[packer.input.size..].first_items(batch_size)
+          and is_last == (original.size - packer.input.size <= batch_size)
+      }
     }
   }
 

@@ -12,10 +12,30 @@ const packing_version: u64 = 1
 // A hash of the input so far. A CRC wouldn't do, since it's the same for all versions of a block
 // that ends in its own CRC.
 pub type Fingerprint {
-  hash: u64,
+  pub readonly hash: u64,
   batch_count: Size = 0,
   checkpoints: List<u32> = [],  // the hash's low bits after each of the first batches
   max_checkpoints: Size,
+}
+
+// The hash of an input that's cut into batches, all but the last of which are full.
+pub spec fn hash_of(input: [u8], batch_size: Int, seed: u64) -> u64 {
+  require batch_size > 0
+  decreases input.size
+
+  if input.size <= batch_size { return batch_hash(input, seed) }
+  hash_of(input[batch_size..], batch_size, batch_hash(input[..batch_size], seed))
+}
+
+pub spec fn seed_of(chain_limit: u8) -> u64 { packing_version * 256 + u64(chain_limit) }
+
+spec fn batch_hash(batch: [u8], seed: u64) -> u64 {
+  xxh.xxh64_spec(summary_of(batch.chunks(segment_size).remaining()), seed)
+}
+
+spec fn summary_of(segments: [[u8]]) -> [u8] {
+  last = segments.last() else return []
+  summary_of(segments[..segments.size - 1]) + xxh.xxh64_spec(last, 0).le_bytes()[..]
 }
 
 // By default the checkpoints cover 16 TiB of input, and take at most 4 MiB.
@@ -25,9 +45,16 @@ pub fn Fingerprint.new(chain_limit: u8, max_checkpoints: Size = 1 << 20) -> Fing
 
 // The result depends on where the input is cut into batches, but not on the number of cores.
 pub fn Fingerprint.add(edit self, batch: [u8]) {
-  hashes = parallel.map(batch.chunks(segment_size).list(), segment => xxh.xxh64(segment))
+  claim @hash == batch_hash(batch, old @hash)
+
+  segments = batch.chunks(segment_size).list()
   var summary = List<u8>()
-  for hash in hashes { summary.put_le64(hash) }
+  for i, hash in parallel.map(segments, segment => xxh.xxh64(segment)) {
+    invariant summary == summary_of(segments[..i])
+
+    summary.extend(hash.le_bytes())
+  }
+
   @hash = xxh.xxh64(summary, seed: @hash)
   @batch_count += 1
   if @checkpoints.size < @max_checkpoints { @checkpoints.push(u32.wrap(@hash)) }

@@ -45,7 +45,7 @@ pub fn Packer.new(file_id: u32, chain_limit: u8) -> Packer {
 }
 
 // Returns the frames for the next piece of the input. Only the last piece may be empty.
-pub fn Packer.add(edit self, piece: [u8], is_last: Bool) -> List<u8> {
+pub fn Packer.add(edit self, piece: [u8], is_last: Bool) -> List<u8> uses nothing {
   require is_last or not piece.is_empty()
   proved require @takes_more()
   claim @file_id == old @file_id, @chain_limit == old @chain_limit
