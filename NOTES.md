@@ -25,8 +25,8 @@ None.
   file has a random id.
 - With it, the id comes from all of the contents and the limit, so that rule 1 still holds between
   two versions of a file. A later program that packs differently has to give different ids too.
-- `pack --repeatable` reads its input twice. It refuses `-` even if standard input is a file, and
-  any character device. If the two readings differ, it exits with 2. New dates alone don't stop it.
+- `pack --repeatable` refuses `-` even if standard input is a file, and any character device. It
+  tells that its input has changed by the bytes, so new dates alone don't stop it.
 - A packed file is a whole number of 512-byte frames, so even an empty input takes 512 bytes.
 - The chain limit is from 0 to 255, and an input is smaller than 256 TiB.
 - The limit counts the copies between a byte and its literal, so 0 allows none. A copy that overlaps

@@ -25,9 +25,9 @@ seq 1 1500000 | sed 's/$/ bottles of beer on the wall/' > original
 "$PROGRAM" pack original plain
 test "$(wc -c < packed)" = "$(wc -c < plain)"
 
-# Every machine has to get these bytes.
+# Every machine has to get these bytes. Other bytes need other ids too (see src/fingerprints.stet).
 if [ "$(cksum < packed)" != '3061085349 9393152' ]; then
-  echo "the bytes differ: if that's meant, raise packing_version in src/fingerprints.stet"
+  echo "the bytes differ: if that's meant, raise packing_version, and then record the new checksum"
   exit 1
 fi
 
