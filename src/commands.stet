@@ -91,7 +91,6 @@ fn fingerprint_of(take input: io.Reader, chain_limit: u8) -> Fingerprint {
 
   var fingerprint = Fingerprint(chain_limit)
   while input.fill(batch_size + 1) > batch_size {
-    invariant input.name == old input.name, input.end == old input.end
     invariant every original: List<u8> {
       if reads(old input, original) {
         input.position() <= original.size
