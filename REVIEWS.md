@@ -1,5 +1,79 @@
 # Reviews
 
+## 2027-01-08, second review, of edd8cdf
+This looked where the review below didn't, above all at real block devices. It found three bugs, all
+with disks, and none gives a wrong byte. The code is unchanged, so that review's two are still open.
+
+### Bugs
+The reproductions need root, for a loop device.
+
+**1. If a disk goes away during a plain `pack`, part of it is saved as a whole backup.** Here its
+size drops to 0 between two reads. I didn't unplug a real one.
+
+    seq 1 9000000 > img; truncate -s 4G img; disk=$(losetup -f --show img)
+    echo last night > disk.flot
+    flotsam pack $disk disk.flot & pid=$!
+    sleep 0.3; kill -STOP $pid; sleep 0.1; truncate -s 0 img; losetup -c $disk; kill -CONT $pid
+    wait $pid; echo $?; flotsam unpack disk.flot - | wc -c; losetup -d $disk
+
+- Right: it exits with 2 and keeps the old `disk.flot`, since exit code 0 means "It's all there".
+  A file that shrinks gets exit code 2, and so does this disk with `--repeatable`. README.md warns
+  only of bytes that are overwritten.
+- Seen: in every run it exited with 0, said nothing, and replaced the old backup. That unpacked,
+  with exit code 0, to less than 300 MB of the 4 GiB.
+
+**2. An input is overwritten if the output reaches it through another device.**
+
+    { head -c 1M /dev/zero; seq 1 3000000 | flotsam pack - -; } > img; truncate -s 40M img
+    cp img before; disk=$(losetup -P -f --show img); addpart $disk 1 2048 40000
+    flotsam gather ${disk}p1 - > $disk; echo $?; sync $disk; cmp img before
+    flotsam gather $disk img; echo $?; losetup -d $disk; wc -c img
+
+- Right: both exit with 2 and leave the image alone, by rule 7 in NOTES.md, as
+  `gather $disk - > $disk` does.
+- Seen: both exited with 0. The first wrote over the partition that it was reading. The second
+  replaced the 40 MiB image with the 13.7 MB file, so all else in it was lost.
+
+**3. `gather -` refuses a disk on standard input.** This is minor, since naming the disk works.
+
+    seq 1 20000 | flotsam pack - img; disk=$(losetup -f --show img)
+    flotsam gather - out < $disk; echo $?; losetup -d $disk
+
+- Right: it gathers the file. NOTES.md says that the image "has to be a file or a disk", and may be
+  `-` if standard input is such a file, unread and not open for writing.
+- Seen: it exited with 2, and said "name a file or a disk". `gather /dev/stdin out < $disk` worked.
+
+### Known gaps, for the owner to decide
+Each of these was tried, breaks no rule in README.md or NOTES.md, and could hurt a user.
+- **A salvage that finds nothing still replaces its output.** With the first two names swapped,
+  `salvage song song.flot holes` emptied the packed file, and exited with 1. A mistyped `--id`
+  likewise emptied an earlier, complete recovery. Should it keep the output if no frame is intact?
+- **Ordinary data can pass for a packed file.** It only takes many blocks with `F1` as their fifth and
+  sixth bytes, and the same four after that. I made four tar archives, each of 100,000 small files
+  named like `raceF1/laps/0000001.csv`, and scan listed a file in three. From one of those, which was
+  100 MB, gather was still writing when I stopped it at 4 GiB. README.md's only figure for unrelated
+  data is for random bytes, once in 64 PiB.
+- **A second `--sector-size` silently changes the first list.** `-s 4096 -l 3 -s 512 -l 5` took both
+  as 512-byte sectors, so the 4,096-byte one that was meant was believed.
+- **A disk can't be named as an output.** `unpack disk.flot $disk` exits with 2, and says "the path or
+  the operation is invalid". Nothing says that `- > $disk` is the way to restore one.
+- **A read error ends the run, even in a listed sector,** as an injected one did. NOTES.md says so, but
+  README.md doesn't warn against running salvage or gather on the failing disk itself.
+
+### What else was tried, and was right
+- Packing, scanning and gathering a block device by name, restoring one through standard output, and
+  filling one up. A repeatable pack of a disk equals that of its image.
+- 2,451 runs of the five commands, each with one system call made to fail, be interrupted or kill
+  the program. None reported a false success, left part of a named output, or left a finished map
+  beside other data.
+- Six signals, limits on file size and open files, sockets and non-blocking pipes as standard
+  streams, names of 255 bytes, 30 packs to one output at once, and a wait for the map's lock.
+- Repeatable packs under valgrind, as a stand-in for another processor: the same bytes at four limits.
+- Sixteen 48 MiB inputs made to be hard for the matcher, at four limits. Each came back exactly, and
+  no pack or salvage took over 0.3 s. Sixty files with odd segment ends, scattered in pairs of frames.
+
+Not tried: failing hardware, a power cut, and a second machine.
+
 ## 2027-01-08, of f7c9c1c
 Two bugs, neither of which gives a wrong byte.
 
