@@ -9,6 +9,10 @@ fn block(marker: Str, tokens: Str) -> List<u8> {
 
 pub const unrelated = "unrelated data. ".repeat(32).into_bytes()
 
+// What file 0a1b2c3d unpacks to.
+pub const text =
+  List.filled_by(6, i => "This is page {i} of the ledger ".pad_end(259, '.') + "\n").join("")
+
 // The six frames of file 0a1b2c3d.
 pub const pages: List<List<u8>> = [
   block(

@@ -512,13 +512,12 @@ test "scan lists what the model does" (seed: u32, strokes: List<(Few, Stroke)>, 
 }
 
 test "gather puts the chosen file's fragments in order, ready to unpack" with scenarios {
-  text = List.filled_by(6, i => "This is page {i} of the ledger ".pad_end(259, '.') + "\n").join("")
   with_tool(() => {
     write_file("disk", ledger.disk)
     expect run_command("gather disk ledger.flot --id 0a1b2c3d")
       == CommandResult { stderr: "flotsam: found 6 of 6 frames\n" }
     expect contents("ledger.flot") == pages.flatten()
-    expect run_command("unpack ledger.flot -") == CommandResult { stdout: text }
+    expect run_command("unpack ledger.flot -") == CommandResult { stdout: ledger.text }
   })
 }
 
@@ -689,4 +688,31 @@ test "two gathers at once leave the output of one" with scenarios {
     write_file("disk", ledger.disk)
     check_concurrent("gather disk out --id 0a1b2c3d", "gather disk out --id 11223344")
   })
+}
+
+test "a slip of the hand doesn't empty salvage's output" with scenarios {
+  with_tool(() => {
+    write_file("song", ledger.text)
+    write_file("song.flot", pages.flatten())
+    write_file("earlier", "yesterday's recovery\n")
+    expect run_command("salvage song song.flot holes") == no_frame_is_intact()
+    expect run_command("unpack song.flot -") == CommandResult { stdout: ledger.text }
+    expect run_command("salvage song.flot earlier holes --id 0a1b2c3e")
+      == nothing_to_salvage("no intact frame has that id, but one has 0a1b2c3d")
+    expect read_file("earlier") == "yesterday's recovery\n" and read_file("holes") is none
+
+    fresh = run_command("salvage song fresh -")
+    expect fresh.exit_code == 1 and fresh.stdout == "# start size cause\n0 ? lost\nend ?\n"
+    last = run_command("salvage song.flot earlier - --lost 0-4")
+    expect last.exit_code == 1 and last.stdout == "# start size cause\n0 1300 lost\nend 1560\n"
+    expect contents("earlier").size == 1560
+  })
+}
+
+fn nothing_to_salvage(reason: Str) -> CommandResult {
+  failure(2, "there's nothing to salvage, so the output is left as it was: {reason}")
+}
+
+fn no_frame_is_intact() -> CommandResult {
+  nothing_to_salvage("no frame is intact, apart from any that are listed as lost")
 }
