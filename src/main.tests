@@ -1,7 +1,7 @@
 // These tests run the real main on a simulated machine.
 import server/scenarios {
   CommandResult, check_all_or_nothing, check_concurrent, main_host, read_file, read_file_bytes,
-  run_command, start_command, wait, write_file,
+  remove_file, run_command, start_command, wait, write_file,
 }
 import random
 import sim
@@ -715,4 +715,64 @@ fn nothing_to_salvage(reason: Str) -> CommandResult {
 
 fn no_frame_is_intact() -> CommandResult {
   nothing_to_salvage("no frame is intact, apart from any that are listed as lost")
+}
+
+type Fate = usable | listed | damaged | foreign
+
+const foreign_packed = samples.packed(original, file_id: 0xb2)
+
+test "salvage replaces what its output held exactly if it has a frame to use" (fates: List<Fate>)
+    with scenarios {
+  old_data = each<Str?>(none, "", "old data")
+  var image = List<u8>(), options = "--id aaaa0001", lost = List<Int>()
+  for number in 0..packed.size / 512 {
+    fate = fates.get(number)
+    if fate != :usable { lost.push(number) }
+    if fate == :listed { options.add(" -l {number}") }
+    match fate {
+      some(:usable | :listed) => image.extend(packed.chunk(number, 512))
+      some(:damaged) => image.extend(unrelated)
+      some(:foreign) => image.extend(foreign_packed.chunk(number, 512))
+      none => {}  // The image ends before this frame.
+    }
+  }
+
+  with_tool(() => {
+    if old_data is some(text) { write_file("out", text) }
+    write_file("map", "old map")
+    result = run_command("salvage - out map {options}", input: image)
+    if lost.size == packed.size / 512 and old_data == "old data" {
+      expect result.exit_code == 2 and result.stderr.contains("nothing to salvage")
+      expect read_file("out") == "old data" and read_file("map") == "old map"
+    } else {
+      expect result.exit_code == Int(not lost.is_empty())
+      expect_salvaged(lost)
+    }
+  })
+}
+
+test "an empty original's frame is enough to replace salvage's output" with scenarios {
+  with_tool(() => {
+    write_file("out", "old data")
+    expect run_command("salvage - out map", input: samples.packed([])).exit_code == 0
+    expect read_file("out") == ""
+  })
+}
+
+test "a salvage with no frame to use never empties what another has just saved" with scenarios {
+  with_tool(() => {
+    for operation in 1..200 {
+      remove_file("out")
+      write_file("map", "old map")
+      (_, other) = sim.pause_at_file_operation(
+        operation,
+        10s,
+        () => run_command("salvage in out map"),
+        _ => run_command("salvage packed out map"),
+      )
+
+      if other is none { break }
+      expect other?.exit_code == 0 and contents("out") == original
+    }
+  })
 }

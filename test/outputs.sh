@@ -56,4 +56,16 @@ for file in data map; do
   done
 done
 
+# With no frame to use, what the output held is kept by every route. Only a stream isn't refused.
+ln -s data link
+for route in '2 data' '2 link' '2 data >> data' '2 data 2>> data' '2 data 2<> data' '1 - >> data' \
+  '1 - 1<> data' '1 /dev/stdout >> data' '1 /dev/stderr 2>> data' '1 link >> data'; do
+  echo earlier > data
+  line="\"\$PROGRAM\" salvage list ${route#? } map"
+  code=0
+  eval "$line" 2> err || code=$?
+  test "$code" = "${route%% *}" || fail "the exit code is $code"
+  echo earlier | cmp -s - data || fail "the output has changed"
+done
+
 test "$failures" = 0
