@@ -19,6 +19,7 @@ None.
     pack them.
 11. Two damaged copies that were packed that way separately mend each other in gather, just as two
     copies of one packed file do.
+12. A salvage with no frame to use never destroys what my output file held.
 
 ## Other rules
 - Without `--repeatable`, packing the same input twice gives different bytes, because each packed
@@ -41,7 +42,9 @@ None.
   after the end.
 - A frame with a good checksum but impossible tokens or position stops salvage, since it can't tell
   which frame is wrong. Listing that sector as lost lets it go on.
-- If no frame is intact, salvage writes an empty output and a map that's all hole, and exits with 1.
+- If salvage has no frame to use, and its output is new, empty or a stream, it writes no data and a
+  map that's all hole, and exits with 1. If it keeps an output instead, the map fares as it does
+  when an input is refused.
 - A new output gets the usual permissions, however private its input is.
 - An output file is replaced whole or not at all. A stream may have had part of the data when a
   command fails. A kill or a closed pipe may leave a hidden `.NAME.*.saving~`, which the next run
@@ -54,7 +57,7 @@ None.
   stream, or if its disk has no locks.
 - Standard output counts as an output, so it can't be redirected to an input, even to append.
 - Salvage and gather print no summary if standard error leads to the same file or pipe as an output.
-  An error's message always goes to standard error, wherever that has been sent.
+  An error's message goes there even so, unless it's about salvage keeping that very file.
 - The data and the map can't go to one file or pipe, even by way of standard output. If two new
   names only turn out to be one file once the data is saved, salvage keeps that and exits with 2.
 - Scan and gather ignore a short last block, any block that overlaps a listed sector, and any frame

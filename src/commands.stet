@@ -24,6 +24,9 @@ pub data Misuse { message: LogLine }
 
 pub const one_output = Misuse { message: "the output and the map have to differ" }
 
+// Salvage had no frame to use, and would have emptied its output.
+pub data NoFrame {}
+
 // Whether a reader is at the start of its input, and won't stop before the end.
 pub spec fn is_unread(input: io.Reader) -> Bool {
   input.position() == 0 and input.end == system.no_limit
@@ -214,8 +217,9 @@ fn unpack_frames(edit input: io.Reader, write: fn([u8]) fails io.Error) -> Trans
 // between, the map is locked against other runs.
 pub fn salvage(edit input: io.Reader, out: Path?, map: Path?, edit salvager: Salvager) {
   proved require is_unread(input), salvager.frame_count == 0
+  claim if succeeds { salvage_frames returned _ }
   claim if succeeds {
-    salvage_frames returned _ and salvager.is_sound() and salvager.has_settings_of(old salvager)
+    salvager.is_sound() and salvager.has_settings_of(old salvager)
   }
 
   claim never uses Stdin except [salvage_frames]
@@ -228,7 +232,7 @@ pub fn salvage(edit input: io.Reader, out: Path?, map: Path?, edit salvager: Sal
     write_map(holes.heading)
     io.save_or_print(out, write_data => {
       salvage_frames(edit input, edit salvager, write_data, write_map)
-      old_map.withdraw()
+      make_way(out, edit old_map, salvager.has_used_a_frame())
     })
 
     // Two new names can turn out to be one file, as a link and its missing target do.
@@ -237,6 +241,17 @@ pub fn salvage(edit input: io.Reader, out: Path?, map: Path?, edit salvager: Sal
   })
 
   _ = take old_map
+}
+
+// Withdraws the old map just before the output is saved, unless that would only empty it.
+fn make_way(out: Path?, edit old_map: destinations.OldMap, has_frame: Bool) {
+  claim if succeeds and not has_frame { last destinations.would_replace_data(out) returned false }
+
+  if not has_frame and destinations.would_replace_data(out) { fail NoFrame {} }
+  old_map.withdraw()
+
+  // Another run may have saved the output while this one waited for its turn.
+  if not has_frame and destinations.would_replace_data(out) { fail NoFrame {} }
 }
 
 // The last frame is short if the input ends partway through it.

@@ -95,6 +95,9 @@ pub fn Decoder.new() -> Decoder {
   Decoder { window: Window() }
 }
 
+// Whether it has decoded any frame, even one that stands for no bytes.
+pub fn Decoder.has_begun(self) -> Bool { @next_number > 0 }
+
 // Decodes the next frame of a file that has to be whole.
 pub fn Decoder.add_whole<E>(edit self, frame: [u8], write: fn([u8]) fails E) {
   require @next_number < 1 << 54

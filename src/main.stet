@@ -2,7 +2,7 @@
 import cli
 import io
 import system
-import ./commands { Misuse, one_output }
+import ./commands { Misuse, NoFrame, one_output }
 import ./decoder { Refusal }
 import ./gatherer { Obstacle }
 import ./packer { TooLarge }
@@ -168,9 +168,12 @@ fn salvage(input: Path?, output: Path?, map: Path?, options: Lost, choice: Choic
     }
   }
 
-  claim if succeeds { commands.salvage returned _ }
-  claim if succeeds {
-    last Salvager.has_holes returned has_holes and (result == 0) == not has_holes
+  claim if succeeds and commands.salvage failed NoFrame(_) {
+    result == exit_trouble
+  } else if succeeds {
+    commands.salvage returned _
+      and last Salvager.has_holes returned has_holes
+      and (result == 0) == not has_holes
   }
 
   if are_one_output(output, map) { fail one_output }
@@ -179,7 +182,15 @@ fn salvage(input: Path?, output: Path?, map: Path?, options: Lost, choice: Choic
   var salvager = Salvager(lost, choice.id.map(id => parse_id(id)))
   var reader = open_input(input, [output, map])
   is_quiet = destinations.gets_messages(output) or destinations.gets_messages(map)
-  commands.salvage(edit reader, output, map, edit salvager)
+  commands.salvage(edit reader, output, map, edit salvager) catch NoFrame(_) {
+    if not destinations.gets_messages(output) {
+      outcome = "there's nothing to salvage, so the output is left as it was"
+      io.print_error("flotsam: {outcome}: {salvager.why_no_frame()}")
+    }
+
+    return exit_trouble
+  }
+
   if not is_quiet {
     for line in salvager.summary().lines() { io.print_error("flotsam: {line}") }
   }

@@ -173,6 +173,7 @@ test "a lost end is a hole, and so is a file with nothing left" with scenarios {
     cut = run_command("salvage - out map", input: packed[..1024])
     expect cut.exit_code == 1 and cut.stderr.contains("the end is lost")
     expect_salvaged(List.filled_by(packed.size / 512, i => i + 2))
+    remove_file("out")
     unpacked = run_command("salvage in out map")
     expect unpacked.exit_code == 1 and unpacked.stderr.contains("no frame is intact")
     expect_salvaged(List.filled_by(packed.size / 512, i => i))

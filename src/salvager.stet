@@ -125,6 +125,28 @@ pub fn Salvager.has_holes(self) -> Bool {
   @map.lost_bytes > 0 or @map.copied_bytes > 0 or not @decoder.has_ended
 }
 
+pub fn Salvager.has_used_a_frame(self) -> Bool {
+  claim if @is_sound() {
+    result == any number, frame in @image { @believes(number, frame) }
+  }
+
+  // The decoder's latest frame is never one that it skipped.
+  prove if @is_sound() and @decoder.has_begun() {
+    latest = @decoder.frames.size - 1
+    @believes(latest, @image[latest])
+  }
+
+  @decoder.has_begun()
+}
+
+// Says why, if it has used none.
+pub fn Salvager.why_no_frame(self) -> Text {
+  match @tally.foreign_id {
+    some(id) => "no intact frame has that id, but one has {id_text(id)}"
+    none => "no frame is intact, apart from any that are listed as lost"
+  }
+}
+
 // Describes the outcome in a few lines, for the person who runs the command.
 pub fn Salvager.summary(self) -> Text {
   unknown = @map.lost_bytes + @map.copied_bytes
