@@ -777,3 +777,29 @@ test "a salvage with no frame to use never empties what another has just saved" 
     }
   })
 }
+
+fn has_changed(name: Str) -> CommandResult {
+  failure(2, "\"{name}\": it has changed since it was read")
+}
+
+test "a pack whose input is cut short says that it has changed" with scenarios {
+  option = each("", "--repeatable")
+  with_tool(() => {
+    write_file("out", "last night")
+    var results = List<CommandResult>()
+    for operation in 1..100 {
+      write_file("in", original)
+      (result, cut) = sim.pause_at_file_operation(
+        operation,
+        1m,
+        () => run_command("pack in out {option}"),
+        _ => main_host().edit_disk(disk => disk.files["in"].truncate(1000)),
+      )
+
+      if cut is none { break }
+      if result.exit_code != 0 { results.push_unique(result) }
+    }
+
+    expect results == [has_changed("in")]
+  })
+}
