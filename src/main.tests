@@ -803,3 +803,53 @@ test "a pack whose input is cut short says that it has changed" with scenarios {
     expect results == [has_changed("in")]
   })
 }
+
+// Whether a save is under way, or has been left unfinished.
+fn has_draft() -> Bool {
+  main_host().edit_disk(disk => disk.files.keys().any(name => name.ends_with(".saving~")))
+}
+
+test "whenever an input is cut short, a command has read all of it or stops" with scenarios {
+  (command, input) = each(
+    ("pack in out", "in"),
+    ("pack in out --repeatable", "in"),
+    ("unpack packed out", "packed"),
+    ("salvage packed out map", "packed"),
+    ("salvage packed out map --lost-file list", "list"),
+    ("scan packed", "packed"),
+    ("gather packed out", "packed"),
+  )
+  size = each(0, 1024, 1500)
+  with_tool(() => {
+    write_file("list", "{"1\n".repeat(1000)}2\n")
+    write_file("out", "old")
+    whole = contents(input)
+    expected = run_command(command)
+    expected_size = contents("out").size
+
+    var has_begun = false
+    for operation in 1..200 {
+      write_file(input, whole)
+      write_file("out", "old")
+      (result, was_saving) = sim.pause_at_file_operation(
+        operation,
+        1m,
+        () => run_command(command),
+        _ => {
+          main_host().edit_disk(disk => disk.files[input].truncate(size))
+          has_draft()
+        },
+      )
+
+      if was_saving is none { break }
+      if result == has_changed(input) {
+        expect read_file("out") == "old"
+        has_begun = true
+      } else if has_begun or was_saving == true {
+        expect result == expected and contents("out").size == expected_size
+      }
+    }
+
+    expect has_begun
+  })
+}

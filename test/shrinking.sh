@@ -7,7 +7,7 @@ failures=0
 # Starts a line of shell, holds it up once it has read a megabyte, and runs a second line meanwhile.
 cut_during() {
   echo last night > out
-  eval "exec $1" > printed 2> err &
+  eval "$1" > printed 2> err &
   until [ "$(awk '/^rchar/ { print int($2 / 1000000) }' /proc/$!/io)" != 0 ]; do sleep 0.01; done
   kill -STOP $!
   until grep -q '^State:.[TZ]' /proc/$!/status; do sleep 0.01; done
@@ -21,11 +21,43 @@ cut_during() {
   fi
 }
 
-# This is sparse, and too long for any command to finish before it's held up.
-truncate -s 64G image
-if disk=$(losetup -f --show image 2> err); then
-  trap 'losetup -d "$disk"' EXIT
-  cut_during '"$PROGRAM" pack "$disk" out' 'truncate -s 0 image; losetup -c "$disk"'
+skip_a_block() {
+  dd bs=512 count=1 of=/dev/null 2> /dev/null
+  exec "$@"
+}
+
+# Tries each command with $input by each route. The image is sparse, and too long for any command
+# to finish before it's held up.
+try_commands() {
+  for command in 'pack IN out' 'pack IN out --repeatable' 'salvage IN out map' 'scan IN' \
+    'gather IN out' 'pack IN -'; do
+    for route in '$input' '/dev/stdin < $input' '- < $input' '- <> $input' 'skipped'; do
+      # These refuse standard input, at least if it can only be read in order.
+      case "$command $route" in *repeatable\ [-s]* | gather*out\ [-s]*) continue ;; esac
+      truncate -s 64G image
+      eval "$1"
+      case $route in
+        skipped) line="skip_a_block \"\$PROGRAM\" $(echo "$command" | sed 's|IN|- < $input|')" ;;
+        *) line="exec \"\$PROGRAM\" $(echo "$command" | sed "s|IN|$route|")" ;;
+      esac
+
+      cut_during "$line" "truncate -s 4096 image; $1"
+
+      # What was streamed has no last frame, so it can't pass for whole either.
+      if "$PROGRAM" unpack printed /dev/null 2> err; then
+        echo "$line: its output passes for whole"
+        failures=$((failures + 1))
+      fi
+    done
+  done
+}
+
+input=image
+try_commands :
+
+if input=$(losetup -f --show image 2> err); then
+  trap 'losetup -d "$input"' EXIT
+  try_commands 'losetup -c "$input"'
 else
   echo "disks weren't tried: $(cat err)" > "$SKIP_FILE"
 fi
