@@ -20,6 +20,7 @@ None.
 11. Two damaged copies that were packed that way separately mend each other in gather, just as two
     copies of one packed file do.
 12. A salvage with no frame to use never destroys what my output file held.
+13. An input that's cut short during a run never passes for whole.
 
 ## Other rules
 - Without `--repeatable`, packing the same input twice gives different bytes, because each packed

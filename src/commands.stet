@@ -8,6 +8,7 @@ import ./frames { frame_size }
 import ./gatherer { Obstacle }
 import ./holes
 import ./images { Place, all_agree, is_candidate, is_gathered, is_meant }
+import ./inputs { Input }
 import ./inventory { Holding }
 import ./packer { Packer, segment_size }
 import ./pieces { Fragment, Survey, are_found_in, is_in }
@@ -27,18 +28,13 @@ pub const one_output = Misuse { message: "the output and the map have to differ"
 // Salvage had no frame to use, and would have emptied its output.
 pub data NoFrame {}
 
-// Whether a reader is at the start of its input, and won't stop before the end.
-pub spec fn is_unread(input: io.Reader) -> Bool {
-  input.position() == 0 and input.end == system.no_limit
-}
-
 // Whether a reader that was new at `start` could be reading these contents, as far as it has seen.
 spec fn reads(start: io.Reader, contents: [u8]) -> Bool {
   start.position() == 0 and contents.size <= start.end and io.holds(start.name, contents)
 }
 
-pub fn pack(edit input: io.Reader, out: Path?, chain_limit: u8) {
-  proved require is_unread(input)
+pub fn pack(edit input: Input, out: Path?, chain_limit: u8) {
+  proved require input.is_unread()
   claim if succeeds { pack_batches returned _ }
   claim never uses Stdin except [pack_batches]
   claim before pack_batches(_, id, limit, _, _) {
@@ -54,40 +50,41 @@ pub fn pack(edit input: io.Reader, out: Path?, chain_limit: u8) {
 }
 
 // Every frame has the id, which depends on all of the input. So that's read twice.
-pub fn pack_repeatably(input: io.File, out: Path?, chain_limit: u8) {
+pub fn pack_repeatably(edit input: Input, out: Path?, chain_limit: u8) {
+  proved require input.is_unread(), input.file is not none
   claim if succeeds { pack_batches returned _ }
   claim pack_batches.calls.size <= 1
 
   // It packs all of the input, with an id that depends only on that and the limit.
-  claim before pack_batches(reader, _, limit, _, _) {
-    is_unread(reader) and reader.name == input.name and limit == chain_limit
+  claim before pack_batches(again, _, limit, _, _) {
+    again.is_unread() and again.reader.name == old input.reader.name and limit == chain_limit
   }
 
   claim before pack_batches(_, id, _, _, _) {
     every original: List<u8> {
-      if io.holds(input.name, original) and original.size <= system.no_limit {
+      if io.holds(old input.reader.name, original) and original.size <= system.no_limit {
         id == u32.wrap(hash_of(original, batch_size, seed_of(chain_limit)))
       }
     }
   }
 
   io.save_or_print(out, write => {
-    // Both stop at the file's present size, even if it grows.
-    var first_reading = input.reader(), second_reading = input.reader()
-    first = fingerprint_of(first_reading, chain_limit)
+    first = fingerprint_of(edit input, chain_limit)
+    input.rewind()
     var second = Fingerprint(chain_limit)
+    changed = input.changed()
 
     // New bytes under the old id could later pass for part of the old version's packed file.
-    _ = pack_batches(edit second_reading, first.file_id(), chain_limit, (batch, is_last) => {
+    _ = pack_batches(edit input, first.file_id(), chain_limit, (batch, is_last) => {
       second.add(batch)
-      if not second.agrees_with(first, is_last) { fail input.error(:changed) }
+      if not second.agrees_with(first, is_last) { fail changed }
     }, write)
   })
 }
 
-fn fingerprint_of(take input: io.Reader, chain_limit: u8) -> Fingerprint {
+fn fingerprint_of(edit input: Input, chain_limit: u8) -> Fingerprint {
   claim every original: List<u8> {
-    if succeeds and reads(old input, original) {
+    if succeeds and reads(old input.reader, original) {
       result.hash == hash_of(original, batch_size, seed_of(chain_limit))
     }
   }
@@ -95,9 +92,9 @@ fn fingerprint_of(take input: io.Reader, chain_limit: u8) -> Fingerprint {
   var fingerprint = Fingerprint(chain_limit)
   while input.fill(batch_size + 1) > batch_size {
     invariant every original: List<u8> {
-      if reads(old input, original) {
-        input.position() <= original.size
-          and hash_of(original[input.position()..], batch_size, fingerprint.hash)
+      if reads(old input.reader, original) {
+        input.reader.position() <= original.size
+          and hash_of(original[input.reader.position()..], batch_size, fingerprint.hash)
             == hash_of(original, batch_size, seed_of(chain_limit))
       }
     }
@@ -112,14 +109,14 @@ fn fingerprint_of(take input: io.Reader, chain_limit: u8) -> Fingerprint {
 
 // Each batch goes to `check` before it's packed, with whether it's the last.
 fn pack_batches(
-  edit input: io.Reader,
+  edit input: Input,
   file_id: u32,
   chain_limit: u8,
   check: fn([u8], Bool) fails io.Error,
   write: fn([u8]) fails io.Error,
 ) -> Transcript {
   claim every original: List<u8> {
-    if succeeds and reads(old input, original) {
+    if succeeds and reads(old input.reader, original) {
       is_packed(result.bytes, original, file_id, chain_limit)
     }
   }
@@ -127,7 +124,7 @@ fn pack_batches(
   // Where the batches are cut doesn't depend on how the reads fell.
   claim before Packer.add(packer, batch, is_last) {
     every original: List<u8> {
-      if reads(old input, original) {
+      if reads(old input.reader, original) {
         batch == original[packer.input.size..].first_items(batch_size)
           and is_last == (original.size - packer.input.size <= batch_size)
       }
@@ -141,8 +138,8 @@ fn pack_batches(
       packer.file_id == file_id,
       packer.chain_limit == chain_limit
     invariant every original: List<u8> {
-      if reads(old input, original) {
-        input.position() == packer.input.size and packer.input.is_prefix_of(original)
+      if reads(old input.reader, original) {
+        input.reader.position() == packer.input.size and packer.input.is_prefix_of(original)
       }
     }
 
@@ -156,8 +153,8 @@ fn pack_batches(
   output
 }
 
-pub fn unpack(edit input: io.Reader, out: Path?) {
-  proved require is_unread(input)
+pub fn unpack(edit input: Input, out: Path?) {
+  proved require input.is_unread()
   claim if succeeds { unpack_frames returned _ }
   claim if fails Refusal(_) { unpack_frames failed Refusal(_) }
   claim never uses Stdin except [unpack_frames]
@@ -165,11 +162,11 @@ pub fn unpack(edit input: io.Reader, out: Path?) {
   io.save_or_print(out, write => { _ = unpack_frames(edit input, write) })
 }
 
-fn unpack_frames(edit input: io.Reader, write: fn([u8]) fails io.Error) -> Transcript {
+fn unpack_frames(edit input: Input, write: fn([u8]) fails io.Error) -> Transcript {
   // A packed file is never refused.
   claim every image: List<u8> {
     every packing: Packing {
-      if packing.is_valid() and reads(old input, image) and image == packing.file {
+      if packing.is_valid() and reads(old input.reader, image) and image == packing.file {
         never fails Refusal(_)
       }
     }
@@ -180,7 +177,7 @@ fn unpack_frames(edit input: io.Reader, write: fn([u8]) fails io.Error) -> Trans
     every packing: Packing {
       if succeeds
           and packing.is_valid()
-          and reads(old input, image)
+          and reads(old input.reader, image)
           and has_no_hidden_damage(image, packing.file) {
         image == packing.file and result.bytes == packing.original
       }
@@ -190,16 +187,16 @@ fn unpack_frames(edit input: io.Reader, write: fn([u8]) fails io.Error) -> Trans
   var decoder = Decoder()
   while input.fill(frame_size) > 0 {
     invariant decoder.is_sound(), decoder.holes.size == 0
-    invariant input.name == old input.name, input.end == old input.end
+    invariant input.reader.name == old input.reader.name, input.reader.end == old input.reader.end
     invariant every image: List<u8> {
-      if reads(old input, image) {
-        input.position() == decoder.frames.size * frame_size and has_read(decoder, image)
+      if reads(old input.reader, image) {
+        input.reader.position() == decoder.frames.size * frame_size and has_read(decoder, image)
       }
     }
 
     frame = input.buffered().first_items(frame_size)
     prove every image: List<u8> {
-      if reads(old input, image) { frame == frame_at(image, decoder.frames.size) }
+      if reads(old input.reader, image) { frame == frame_at(image, decoder.frames.size) }
     }
 
     proof promises.unpacking_is_exact(decoder)
@@ -215,8 +212,8 @@ fn unpack_frames(edit input: io.Reader, write: fn([u8]) fails io.Error) -> Trans
 // An old map must never sit beside new data, where it would vouch for the wrong bytes. So it's
 // withdrawn before the data is saved, and the new map only gets its last line after that. In
 // between, the map is locked against other runs.
-pub fn salvage(edit input: io.Reader, out: Path?, map: Path?, edit salvager: Salvager) {
-  proved require is_unread(input), salvager.frame_count == 0
+pub fn salvage(edit input: Input, out: Path?, map: Path?, edit salvager: Salvager) {
+  proved require input.is_unread(), salvager.frame_count == 0
   claim if succeeds { salvage_frames returned _ }
   claim if succeeds {
     salvager.is_sound() and salvager.has_settings_of(old salvager)
@@ -256,7 +253,7 @@ fn make_way(out: Path?, edit old_map: destinations.OldMap, has_frame: Bool) {
 
 // The last frame is short if the input ends partway through it.
 fn salvage_frames(
-  edit input: io.Reader,
+  edit input: Input,
   edit salvager: Salvager,
   write_data: fn([u8]) fails io.Error,
   write_map: fn([u8]) fails io.Error,
@@ -270,7 +267,7 @@ fn salvage_frames(
   claim every image: List<u8> {
     every packing: Packing {
       if packing.is_valid()
-          and reads(old input, image)
+          and reads(old input.reader, image)
           and notices_all_damage(old salvager, image, packing.file) {
         never fails Refusal(_)
       }
@@ -279,17 +276,17 @@ fn salvage_frames(
 
   // The salvager is given all of the input, in order.
   claim every image: List<u8> {
-    if succeeds and reads(old input, image) {
+    if succeeds and reads(old input.reader, image) {
       salvager.image.size == image.size.ceil_div(512) and salvager.was_given(image)
     }
   }
 
   while input.fill(frame_size) > 0 {
     invariant salvager.is_sound(), salvager.has_settings_of(old salvager)
-    invariant input.name == old input.name, input.end == old input.end
+    invariant input.reader.name == old input.reader.name, input.reader.end == old input.reader.end
     invariant every image: List<u8> {
-      if reads(old input, image) {
-        input.position() == min(salvager.image.size * frame_size, image.size)
+      if reads(old input.reader, image) {
+        input.reader.position() == min(salvager.image.size * frame_size, image.size)
           and salvager.image.size <= image.size.ceil_div(512)
           and salvager.was_given(image)
       }
@@ -297,7 +294,7 @@ fn salvage_frames(
 
     frame = input.buffered().first_items(frame_size)
     prove every image: List<u8> {
-      if reads(old input, image) { frame == frame_at(image, salvager.image.size) }
+      if reads(old input.reader, image) { frame == frame_at(image, salvager.image.size) }
     }
 
     proof promises.next_frame_is_taken(salvager, old salvager)
@@ -307,12 +304,12 @@ fn salvage_frames(
 }
 
 // Returns whether it listed any file.
-pub fn scan(edit image: io.Reader, lost: LostSectors) -> Bool {
-  proved require is_unread(image), lost.next_frame == 0
+pub fn scan(edit image: Input, lost: LostSectors) -> Bool {
+  proved require image.is_unread(), lost.next_frame == 0
   claim never uses Stdin except [find_fragments]
   claim before inventory.listing(fragments) {
     every bytes: List<u8> {
-      if reads(old image, bytes) { are_found_in(fragments, bytes, lost) }
+      if reads(old image.reader, bytes) { are_found_in(fragments, bytes, lost) }
     }
   }
 
@@ -324,8 +321,8 @@ pub fn scan(edit image: io.Reader, lost: LostSectors) -> Bool {
 }
 
 // The output isn't opened until there's known to be a file to write.
-pub fn gather(image: io.File, out: Path?, lost: LostSectors, only_id: u32?) -> Holding {
-  proved require lost.next_frame == 0
+pub fn gather(edit image: Input, out: Path?, lost: LostSectors, only_id: u32?) -> Holding {
+  proved require image.is_unread(), image.file is not none, lost.next_frame == 0
   claim before io.save_or_print(_, _) { gatherer.plan returned _ }
   claim gatherer.write_frames.calls.size <= 1
 
@@ -333,7 +330,7 @@ pub fn gather(image: io.File, out: Path?, lost: LostSectors, only_id: u32?) -> H
   claim if succeeds {
     any gatherer.write_frames(_, _, _) returned output {
       every bytes: List<u8> {
-        if io.holds(image.name, bytes) and bytes.size <= system.no_limit {
+        if io.holds(old image.reader.name, bytes) and bytes.size <= system.no_limit {
           any file_id: Int {
             is_meant(bytes, lost, only_id, file_id)
               and is_gathered(output.bytes, bytes, lost, file_id)
@@ -346,7 +343,7 @@ pub fn gather(image: io.File, out: Path?, lost: LostSectors, only_id: u32?) -> H
   // It never refuses a file whose frames agree.
   claim every bytes: List<u8> {
     every file_id: Int {
-      if io.holds(image.name, bytes)
+      if io.holds(old image.reader.name, bytes)
           and bytes.size <= system.no_limit
           and is_meant(bytes, lost, only_id, file_id)
           and all_agree(bytes, lost, file_id) {
@@ -355,25 +352,26 @@ pub fn gather(image: io.File, out: Path?, lost: LostSectors, only_id: u32?) -> H
     }
   }
 
-  var reader = image.reader()
-  plan = gatherer.plan(image, find_fragments(edit reader, lost), only_id)
-  io.save_or_print(out, write => { _ = gatherer.write_frames(image, plan, write) })
+  fragments = find_fragments(edit image, lost)
+  file = image.file else panic("only a file is gathered")
+  plan = gatherer.plan(file, fragments, only_id)
+  io.save_or_print(out, write => { _ = gatherer.write_frames(file, plan, write) })
   inventory.holding(plan)
 }
 
-fn find_fragments(edit image: io.Reader, lost: LostSectors) -> List<Fragment> {
+fn find_fragments(edit image: Input, lost: LostSectors) -> List<Fragment> {
   proved require lost.next_frame == 0
   claim every bytes: List<u8> {
-    if succeeds and reads(old image, bytes) { are_found_in(result, bytes, lost) }
+    if succeeds and reads(old image.reader, bytes) { are_found_in(result, bytes, lost) }
   }
 
   var survey = Survey(lost)
   while image.fill(frame_size) >= frame_size {
-    invariant image.name == old image.name, image.end == old image.end
+    invariant image.reader.name == old image.reader.name, image.reader.end == old image.reader.end
     invariant every at: Int { survey.lost.lists(at) == lost.lists(at) }
     invariant every bytes: List<u8> {
-      if reads(old image, bytes) {
-        image.position() == survey.lost.next_frame * frame_size and every place: Place {
+      if reads(old image.reader, bytes) {
+        image.reader.position() == survey.lost.next_frame * frame_size and every place: Place {
           is_in(survey.fragments, place)
             == (place.block < survey.lost.next_frame and is_candidate(bytes, lost, place))
         }
@@ -381,7 +379,7 @@ fn find_fragments(edit image: io.Reader, lost: LostSectors) -> List<Fragment> {
     }
 
     prove every bytes: List<u8> {
-      if reads(old image, bytes) {
+      if reads(old image.reader, bytes) {
         image.buffered()[..frame_size] == frame_at(bytes, survey.lost.next_frame)
       }
     }

@@ -5,6 +5,7 @@ import system
 import ./commands { Misuse, NoFrame, one_output }
 import ./decoder { Refusal }
 import ./gatherer { Obstacle }
+import ./inputs { Input }
 import ./packer { TooLarge }
 import ./salvager { Salvager }
 import ./sectors { BadSector, LostSectors, SectorRange, SectorSize }
@@ -57,34 +58,31 @@ const not_repeatable = Misuse {
 }
 
 // Opens an input, unless writing one of the outputs would replace it. None is a standard stream.
-fn open_input(path: Path?, outputs: [Path?]) -> io.Reader {
-  claim if succeeds { commands.is_unread(result) }
+fn open_input(path: Path?, outputs: [Path?]) -> Input {
+  claim if succeeds { result.is_unread() }
 
   if path is some(named) {
     if io.stat(named) is some(stat) { refuse_to_replace(stat, outputs) }
-    return io.reader(named)
+    return Input.of(io.open(named))
   }
 
-  if io.open_stdin() is some(file) {
+  input = Input.of_stdin()
+  if input.file is some(file) {
     refuse_to_replace(file.stat(), outputs)
-    return file.into_reader()
+  } else {
+    refuse_to_replace_stdin(outputs)
   }
 
-  refuse_to_replace_stdin(outputs)
-  io.stdin()
+  input
 }
 
 // The same, for an input that has to be read more than once.
-fn open_to_reread(path: Path?, outputs: [Path?], if_stream: Misuse) -> io.File {
-  opened = if path is some(named) { io.open(named) } else { io.open_stdin() }
-  file = take opened else {
-    refuse_to_replace_stdin(outputs)
-    fail if_stream
-  }
+fn open_to_reread(path: Path?, outputs: [Path?], if_stream: Misuse) -> Input {
+  claim if succeeds { result.is_unread() and result.file is not none }
 
-  refuse_to_replace(file.stat(), outputs)
-  if file.stat().kind is not :file | :block_device { fail if_stream }
-  file
+  input = open_input(path, outputs)
+  if input.file?.stat().kind is not some(:file | :block_device) { fail if_stream }
+  input
 }
 
 // Standard input may be a file that `open_stdin` won't open, as it was partly read or is open for
@@ -180,9 +178,9 @@ fn salvage(input: Path?, output: Path?, map: Path?, options: Lost, choice: Choic
 
   lost = LostSectors(lost_ranges(options, [output, map]), options.sector_size)
   var salvager = Salvager(lost, choice.id.map(id => parse_id(id)))
-  var reader = open_input(input, [output, map])
+  var opened = open_input(input, [output, map])
   is_quiet = destinations.gets_messages(output) or destinations.gets_messages(map)
-  commands.salvage(edit reader, output, map, edit salvager) catch NoFrame(_) {
+  commands.salvage(edit opened, output, map, edit salvager) catch NoFrame(_) {
     if not destinations.gets_messages(output) {
       outcome = "there's nothing to salvage, so the output is left as it was"
       io.print_error("flotsam: {outcome}: {salvager.why_no_frame()}")
@@ -210,8 +208,8 @@ fn scan(image: Path?, options: Lost) -> u8 {
   claim if succeeds { commands.scan returned _ }
 
   lost = LostSectors(lost_ranges(options, [none]), options.sector_size)
-  var reader = open_input(image, [none])
-  if commands.scan(edit reader, lost) { 0 } else { exit_incomplete }
+  var opened = open_input(image, [none])
+  if commands.scan(edit opened, lost) { 0 } else { exit_incomplete }
 }
 
 fn gather(image: Path?, output: Path?, options: Lost, choice: Choice) -> u8 {
@@ -235,9 +233,9 @@ fn gather(image: Path?, output: Path?, options: Lost, choice: Choice) -> u8 {
 
   lost = LostSectors(lost_ranges(options, [output]), options.sector_size)
   only_id = choice.id.map(id => parse_id(id))
-  file = open_to_reread(image, [output], if_stream: read_once)
+  var opened = open_to_reread(image, [output], if_stream: read_once)
   is_quiet = destinations.gets_messages(output)
-  holding = commands.gather(file, output, lost, only_id)
+  holding = commands.gather(edit opened, output, lost, only_id)
   if not is_quiet { io.print_error("flotsam: {holding.summary()}") }
   if holding.is_whole() { 0 } else { exit_incomplete }
 }
@@ -266,19 +264,19 @@ fn run(command: Command) -> u8 {
 
   match command {
     :pack(input, output, options) if options.repeatable => {
-      file = open_to_reread(input.path(), [output.path()], if_stream: not_repeatable)
+      var opened = open_to_reread(input.path(), [output.path()], if_stream: not_repeatable)
 
       // A dash is refused even if standard input is a file.
       if input.path() is none { fail not_repeatable }
-      commands.pack_repeatably(file, output.path(), options.chain_limit)
+      commands.pack_repeatably(edit opened, output.path(), options.chain_limit)
     }
     :pack(input, output, options) => {
-      var reader = open_input(input.path(), [output.path()])
-      commands.pack(edit reader, output.path(), options.chain_limit)
+      var opened = open_input(input.path(), [output.path()])
+      commands.pack(edit opened, output.path(), options.chain_limit)
     }
     :unpack(input, output) => {
-      var reader = open_input(input.path(), [output.path()])
-      commands.unpack(edit reader, output.path())
+      var opened = open_input(input.path(), [output.path()])
+      commands.unpack(edit opened, output.path())
     }
     :salvage(input, output, map, options, choice) =>
       return salvage(input.path(), output.path(), map.path(), options, choice)
