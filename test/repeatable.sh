@@ -81,3 +81,15 @@ during_pack 0 'echo more >> live'
 cmp packed out
 
 "$PROGRAM" pack --help | grep -q -- --repeatable
+
+# A log that's being appended to is packed as far as it had got.
+for _ in $(seq 40); do
+  echo first > log
+  timeout 0.05 sh -c 'while :; do echo a line; done' >> log &
+  sleep 0.01
+  expect_exit 0 '"$PROGRAM" pack log log.flot --repeatable'
+  wait
+  "$PROGRAM" unpack log.flot unpacked
+  head -c "$(($(wc -c < unpacked)))" log > still
+  "$PROGRAM" pack still - --repeatable | cmp - log.flot
+done
