@@ -853,3 +853,28 @@ test "whenever an input is cut short, a command has read all of it or stops" wit
     expect has_begun
   })
 }
+
+test "whenever a log grows, it's packed as a still copy of its start would be" with scenarios {
+  option = each("", "--repeatable")
+  before = original[..each(0, 5000)]
+  with_tool(() => {
+    for operation in 1..100 {
+      write_file("log", before)
+      (result, growth) = sim.pause_at_file_operation(
+        operation,
+        1m,
+        () => run_command("pack log log.flot {option}"),
+        _ => main_host().edit_disk(disk => disk.files["log"].extend(original[before.size..])),
+      )
+
+      if growth is none { break }
+      expect result == CommandResult {}
+      expect run_command("unpack log.flot still") == CommandResult {}
+      expect contents("still") == before or contents("still") == original
+      if option == "--repeatable" {
+        expect run_command("pack still still.flot --repeatable") == CommandResult {}
+        expect contents("log.flot") == contents("still.flot")
+      }
+    }
+  })
+}
