@@ -57,13 +57,14 @@ pub fn pack_repeatably(edit input: Input, out: Path?, chain_limit: u8) {
 
   // It packs all of the input, with an id that depends only on that and the limit.
   claim before pack_batches(again, _, limit, _, _) {
-    again.is_unread() and again.reader.name == old input.reader.name and limit == chain_limit
+    again.reader.name == old input.reader.name and limit == chain_limit
   }
 
-  claim before pack_batches(_, id, _, _, _) {
+  claim before pack_batches(again, id, _, _, _) {
     every original: List<u8> {
       if io.holds(old input.reader.name, original) and original.size <= system.no_limit {
-        id == u32.wrap(hash_of(original, batch_size, seed_of(chain_limit)))
+        reads(again.reader, original)
+          and id == u32.wrap(hash_of(original, batch_size, seed_of(chain_limit)))
       }
     }
   }
@@ -86,6 +87,7 @@ fn fingerprint_of(edit input: Input, chain_limit: u8) -> Fingerprint {
   claim every original: List<u8> {
     if succeeds and reads(old input.reader, original) {
       result.hash == hash_of(original, batch_size, seed_of(chain_limit))
+        and input.size_read() == original.size
     }
   }
 

@@ -55,11 +55,13 @@ pub fn Input.read_all(take self) -> List<u8> {
   bytes
 }
 
-// Goes back to the start of a file or a disk.
+// Goes back to the start of a file or a disk, to read as much again, even if it has grown.
 pub fn Input.rewind(edit self) {
   file = @file else panic("only a file is read twice")
-  @reader = file.reader()
+  @reader = file.reader(max_bytes: @size_read())
 }
+
+pub fn Input.size_read(self) -> Int { @reader.position() + @buffered().size }
 
 pub fn Input.changed(self) -> io.Error { io.Error { path: @reader.name, reason: :changed } }
 
@@ -72,7 +74,7 @@ fn Input.explain(self, failure: io.Error) -> io.Error {
 // Whether the end that has been reached isn't the one that the input had at the start.
 fn Input.has_ended_early(self) -> Bool {
   at_start = @at_start else return false
-  if @reader.position() + @buffered().size >= at_start.size { return false }
+  if @size_read() >= at_start.size { return false }
 
   // Some of standard input may have been read before this program began.
   if @file is none { return @has_shrunk() }
