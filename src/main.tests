@@ -878,3 +878,20 @@ test "whenever a log grows, it's packed as a still copy of its start would be" w
     }
   })
 }
+
+const would_remove =
+  "writing an output would remove an input, which a killed run left for that name"
+
+test "a killed run's work can be rescued, but not under its own name" with scenarios {
+  leftover = ".k.flot.e1f9266d7b7ef65d.saving~"
+  with_tool(() => {
+    write_file(leftover, pages[..3].flatten())
+    expect run_command("unpack {leftover} k.flot") == failure(2, would_remove)
+    expect run_command("salvage {leftover} rescued k.flot") == failure(2, would_remove)
+    expect read_file("rescued") is none
+
+    rescue = run_command("salvage {leftover} rescued -")
+    expect rescue.exit_code == 1 and rescue.stdout == "# start size cause\n780 ? lost\nend ?\n"
+    expect contents(leftover) == pages[..3].flatten() and read_file("k.flot") is none
+  })
+}
