@@ -804,9 +804,9 @@ test "a pack whose input is cut short says that it has changed" with scenarios {
   })
 }
 
-// Whether a save is under way, or has been left unfinished.
-fn has_draft() -> Bool {
-  main_host().edit_disk(disk => disk.files.keys().any(name => name.ends_with(".saving~")))
+// The hidden files of saves that are under way, or have been left unfinished.
+fn drafts() -> List<Text> {
+  main_host().edit_disk(disk => disk.files.keys().filter(name => name.ends_with(".saving~")))
 }
 
 test "whenever an input is cut short, a command has read all of it or stops" with scenarios {
@@ -837,7 +837,7 @@ test "whenever an input is cut short, a command has read all of it or stops" wit
         () => run_command(command),
         _ => {
           main_host().edit_disk(disk => disk.files[input].truncate(size))
-          has_draft()
+          not drafts().is_empty()
         },
       )
 
@@ -893,5 +893,52 @@ test "a killed run's work can be rescued, but not under its own name" with scena
     rescue = run_command("salvage {leftover} rescued -")
     expect rescue.exit_code == 1 and rescue.stdout == "# start size cause\n780 ? lost\nend ?\n"
     expect contents(leftover) == pages[..3].flatten() and read_file("k.flot") is none
+  })
+}
+
+// Kills some packs that are all saving to one name, and returns the files that they leave.
+fn leave_drafts(name: Str, count: Size) -> List<Text> {
+  before = drafts()
+  runs = List.filled_by(count, _ => start_command("pack - {name}"))
+  wait(1s)
+  for pack in runs { pack.signal(:kill) }
+  wait(1s)
+  left = drafts().filter(draft => not before.has(draft))
+  expect left.size == count
+  left
+}
+
+test "clearing up removes no input, and still removes other leftovers" with scenarios {
+  name = each("k.flot", "K.Flot", ".k", "folder/É", "n".repeat(250), "a" + "é".repeat(120))
+  (command, input) = each(
+    ("pack IN OUT", packed),
+    ("pack IN OUT --repeatable", packed),
+    ("unpack IN OUT", packed),
+    ("gather IN OUT", packed),
+    ("salvage IN OUT map", packed),
+    ("salvage IN data OUT", packed),
+    ("salvage packed OUT map --lost-file IN", copy "# none".bytes),
+    ("salvage packed data OUT --lost-file IN", copy "# none".bytes),
+    ("gather packed OUT --lost-file IN", copy "# none".bytes),
+  )
+  with_tool(() => {
+    write_file("folder/other", "")
+    write_file("elsewhere/folder/other", "")
+    left = leave_drafts(name, 2)
+    for leftover in left {
+      write_file(leftover, input)
+      line = command.replace("IN", leftover)
+      expect run_command(line.replace("OUT", name)) == failure(2, would_remove)
+      expect read_file(name) is none and read_file("data") is none and read_file("map") is none
+      expect drafts().size == 2 and contents(leftover) == input
+    }
+
+    // Names that are much like it, and the same name in another folder, work as usual.
+    for other in ["{name}x", "{name}.x", name.lower_ascii(), "elsewhere/{name}"] {
+      if other == name { continue }
+      _ = leave_drafts(other, 1)
+      expect run_command(command.replace("IN", left[0]).replace("OUT", other)).exit_code == 0
+      expect drafts().sorted() == left.sorted() and contents(left[0]) == input
+    }
   })
 }
