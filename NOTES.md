@@ -10,7 +10,7 @@ None.
 4. No chain of copies is longer than the limit that I chose.
 5. An undamaged file unpacks to exactly what I packed, and a damaged one never passes for whole.
 6. Nothing in a sector that I listed as lost is believed, however good it looks.
-7. My input is never overwritten, and nothing in it can crash the program.
+7. No output or clearing up changes or removes an input, and nothing in one can crash the program.
 8. Gather writes every frame of my file that counts, exactly as found and at its own place, and
    otherwise only zeros.
 9. However an undamaged file is scattered, in fragments of two or more frames, gather gives it back
@@ -49,7 +49,9 @@ None.
 - A new output gets the usual permissions, however private its input is.
 - An output file is replaced whole or not at all. A stream may have had part of the data when a
   command fails. A kill or a closed pipe may leave a hidden `.NAME.*.saving~`, which the next run
-  with that output removes.
+  with that output removes. If that's one of the run's inputs, or salvage's output and left for its
+  map, the run exits with 2 and changes nothing. So it does for one with a number, such as
+  `.NAME.*-2.saving~`, though only some runs would remove that.
 - Salvage replaces an old map with "# salvage didn't finish" before any new data can be seen, and
   makes an empty one if there's none. If the output or the map is a stream or an empty file, that's
   at the start, so even a refused input withdraws it.

@@ -16,14 +16,16 @@ fn is_stream(stat: io.Stat) -> Bool {
   stat.kind is not :file or is_standard_output(stat) or is_standard_error(stat)
 }
 
-// Whether writing this output would replace a file that holds something. A file that a standard
-// stream leads to is only written as a stream if it's named by a link, such as /dev/stdout.
+// Whether a new file will take this output's place. One that a standard stream leads to is only
+// written as a stream if it's named by a link, such as /dev/stdout.
+pub fn is_saved_whole(output: Path) -> Bool {
+  stat = io.stat(output) else return true
+  not is_stream(stat) or io.stat_no_follow(output)?.kind == :file
+}
+
+// Whether writing this output would replace a file that holds something.
 pub fn would_replace_data(output: Path?) -> Bool {
-  path = output else return false
-  stat = io.stat(path) else return false
-  stat.kind is :file
-    and stat.size > 0
-    and not (is_stream(stat) and io.stat_no_follow(path)?.kind == :link)
+  output is some(path) and io.stat(path) is some(stat) and stat.size > 0 and is_saved_whole(path)
 }
 
 pub fn is_standard_output(stat: io.Stat) -> Bool { leads_to("/dev/stdout", stat) }

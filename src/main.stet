@@ -10,6 +10,7 @@ import ./packer { TooLarge }
 import ./salvager { Salvager }
 import ./sectors { BadSector, LostSectors, SectorRange, SectorSize }
 import ./destinations
+import ./leftovers
 
 // Compresses files so that most of one survives the loss of some sectors. Any file may be -.
 type Command =
@@ -57,20 +58,28 @@ const not_repeatable = Misuse {
   message: "--repeatable reads the input twice, so name a file or a disk",
 }
 
-// Opens an input, unless writing one of the outputs would replace it. None is a standard stream.
+const input_is_leftover = Misuse {
+  message: "writing an output would remove an input, which a killed run left for that name",
+}
+
+const output_is_leftover = Misuse {
+  message: "writing the map would remove the output, which a killed run left for that name",
+}
+
+// Opens an input, unless writing one of the outputs would replace or remove it. None is a standard
+// stream.
 fn open_input(path: Path?, outputs: [Path?]) -> Input {
   claim if succeeds { result.is_unread() }
 
   if path is some(named) {
-    if io.stat(named) is some(stat) { refuse_to_replace(stat, outputs) }
+    if io.stat(named) is some(stat) { refuse_to_replace(named, stat, outputs) }
     return Input.of(io.open(named))
   }
 
   input = Input.of_stdin()
-  if input.file is some(file) {
-    refuse_to_replace(file.stat(), outputs)
-  } else {
-    refuse_to_replace_stdin(outputs)
+  redirected = input.file?.stat() else io.stat("/dev/stdin")
+  if redirected is some(stat) and stat.kind is :file | :block_device {
+    refuse_to_replace("/dev/stdin", stat, outputs)
   }
 
   input
@@ -85,15 +94,7 @@ fn open_to_reread(path: Path?, outputs: [Path?], if_stream: Misuse) -> Input {
   input
 }
 
-// Standard input may be a file that `open_stdin` won't open, as it was partly read or is open for
-// writing too.
-fn refuse_to_replace_stdin(outputs: [Path?]) {
-  if io.stat("/dev/stdin") is some(stat) and stat.kind is :file | :block_device {
-    refuse_to_replace(stat, outputs)
-  }
-}
-
-fn refuse_to_replace(input: io.Stat, outputs: [Path?]) {
+fn refuse_to_replace(name: Path, input: io.Stat, outputs: [Path?]) {
   for output in outputs {
     is_input = match output {
       some(path) => io.stat(path) is some(stat) and stat.is_same_file(input)
@@ -103,6 +104,8 @@ fn refuse_to_replace(input: io.Stat, outputs: [Path?]) {
     if is_input {
       fail Misuse { message: "an output would overwrite an input" }
     }
+
+    if leftovers.would_remove(output, name) { fail input_is_leftover }
   }
 }
 
@@ -175,6 +178,7 @@ fn salvage(input: Path?, output: Path?, map: Path?, options: Lost, choice: Choic
   }
 
   if are_one_output(output, map) { fail one_output }
+  if output is some(path) and leftovers.would_remove(map, path) { fail output_is_leftover }
 
   lost = LostSectors(lost_ranges(options, [output, map]), options.sector_size)
   var salvager = Salvager(lost, choice.id.map(id => parse_id(id)))

@@ -916,9 +916,9 @@ test "clearing up removes no input, and still removes other leftovers" with scen
     ("unpack IN OUT", packed),
     ("gather IN OUT", packed),
     ("salvage IN OUT map", packed),
-    ("salvage IN data OUT", packed),
+    ("salvage IN out OUT", packed),
     ("salvage packed OUT map --lost-file IN", copy "# none".bytes),
-    ("salvage packed data OUT --lost-file IN", copy "# none".bytes),
+    ("salvage packed out OUT --lost-file IN", copy "# none".bytes),
     ("gather packed OUT --lost-file IN", copy "# none".bytes),
   )
   with_tool(() => {
@@ -929,7 +929,7 @@ test "clearing up removes no input, and still removes other leftovers" with scen
       write_file(leftover, input)
       line = command.replace("IN", leftover)
       expect run_command(line.replace("OUT", name)) == failure(2, would_remove)
-      expect read_file(name) is none and read_file("data") is none and read_file("map") is none
+      expect read_file(name) is none and read_file("out") is none and read_file("map") is none
       expect drafts().size == 2 and contents(leftover) == input
     }
 
