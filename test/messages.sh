@@ -1,11 +1,67 @@
 #!/bin/sh
-# Sends the standard error of the built program, $PROGRAM, to one of its inputs.
+# Sends the standard error of the built program, $PROGRAM, to one of its inputs, by every way of
+# naming that. The input has to stay as it was, and all else has to be as with standard error apart.
 set -eu
 
 seq 1 5000 | "$PROGRAM" pack - packed
-cp packed image
-"$PROGRAM" gather image out 2>> image
-cmp packed image
-"$PROGRAM" gather image out 2<> image
-cmp packed image
-cmp packed out
+head -c 1024 packed > short
+echo 1 > list
+echo nonsense > bad_list
+touch file
+ln file hard
+ln -s file soft
+ln -s /dev/stdout stdout
+
+skip_a_byte() {
+  dd bs=1 count=1 of=/dev/null 2> /dev/null
+  "$@"
+}
+
+# Runs $line with a redirection, and prints its exit code and a checksum of what it has written.
+outcome() {
+  cat "$contents" > file
+  echo old | tee out > map
+  code=0
+  eval "$line $1" < /dev/null > printed || code=$?
+  echo "$code $(cat out map printed | cksum)"
+}
+
+failures=0
+fail() {
+  echo "$1: $line $redirection"
+  failures=$((failures + 1))
+}
+
+# Each case is an input's contents, and a command that has something to say. In the one with a full
+# device, a library says something too.
+for case in 'packed gather IN out' 'short gather IN out' 'list gather IN out' \
+  'packed salvage IN out map' 'short salvage IN - map' 'list salvage IN out map' \
+  'short unpack IN out' 'packed unpack IN missing/out' 'packed unpack IN stdout > /dev/full' \
+  'packed pack IN file' 'packed pack IN missing/out --repeatable' 'packed scan IN -l x' \
+  'packed salvage IN out out' 'packed gather IN out --id x' 'packed scan IN --lost-file missing' \
+  'list salvage packed out map --lost-file list --lost-file IN' 'bad_list scan packed --lost-file IN' \
+  'list gather packed out --lost-file IN' 'list gather missing out --lost-file=IN' \
+  'list gather packed out --lost-file bad_list --lost-file IN' \
+  'packed pack IN out -c 256' 'list scan packed --lost-file=IN --unknown'; do
+  contents=${case%% *}
+  for input in file soft hard '- < file' '- <> file' '/dev/stdin < file' '/dev/fd/4 4< file'; do
+    case "$case $input" in *lost-file?IN*' - <'*) continue ;; esac  # A list can't be a dash.
+    for wrapper in '' skip_a_byte; do
+      line="$wrapper \"\$PROGRAM\" $(echo "${case#* }" | sed "s|IN|$input|")"
+      redirection='2> err'
+      expected=$(outcome "$redirection")
+      test -s err || fail "it said nothing"
+      for redirection in '2>> file' '2<> hard'; do
+        test "$(outcome "$redirection")" = "$expected" || fail "the outcome differs"
+        cmp -s "$contents" file || fail "the input has changed"
+      done
+    done
+  done
+done
+
+# Standard input isn't an input unless it's named.
+echo earlier > log
+"$PROGRAM" gather packed out < log 2>> log
+grep -q found log
+
+test "$failures" = 0
