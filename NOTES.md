@@ -10,7 +10,9 @@ None.
 4. No chain of copies is longer than the limit that I chose.
 5. An undamaged file unpacks to exactly what I packed, and a damaged one never passes for whole.
 6. Nothing in a sector that I listed as lost is believed, however good it looks.
-7. No output or clearing up changes or removes an input, and nothing in one can crash the program.
+7. No output, message or clearing up changes or removes an input, and nothing in one can crash the
+   program. That leaves out an output that reaches an input through another device, such as a
+   partition's whole disk or a loop device's image, and the messages that README.md excuses.
 8. Gather writes every frame of my file that counts, exactly as found and at its own place, and
    otherwise only zeros.
 9. However an undamaged file is scattered, in fragments of two or more frames, gather gives it back

@@ -29,7 +29,7 @@ pub fn would_replace_data(output: Path?) -> Bool {
 }
 
 pub fn is_standard_output(stat: io.Stat) -> Bool { leads_to("/dev/stdout", stat) }
-fn is_standard_error(stat: io.Stat) -> Bool { leads_to("/dev/stderr", stat) }
+pub fn is_standard_error(stat: io.Stat) -> Bool { leads_to("/dev/stderr", stat) }
 
 // Whether a message would end up among this output's bytes.
 pub fn gets_messages(output: Path?) -> Bool {

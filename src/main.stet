@@ -2,6 +2,7 @@
 import cli
 import io
 import system
+import unix { Stderr }
 import ./commands { Misuse, NoFrame, one_output }
 import ./decoder { Refusal }
 import ./gatherer { Obstacle }
@@ -11,6 +12,7 @@ import ./salvager { Salvager }
 import ./sectors { BadSector, LostSectors, SectorRange, SectorSize }
 import ./destinations
 import ./leftovers
+import ./messages
 
 // Compresses files so that most of one survives the loss of some sectors. Any file may be -.
 type Command =
@@ -71,11 +73,18 @@ const output_is_leftover = Misuse {
 fn open_input(path: Path?, outputs: [Path?]) -> Input {
   claim if succeeds { result.is_unread() }
 
-  if path is some(named) {
+  input = if path is some(named) {
     if io.stat(named) is some(stat) { refuse_to_replace(named, stat, outputs) }
-    return Input.of(io.open(named))
+    Input.of(io.open(named))
+  } else {
+    open_stdin(outputs)
   }
 
+  if messages.would_reach(path) { messages.close_standard_error() }
+  input
+}
+
+fn open_stdin(outputs: [Path?]) -> Input {
   input = Input.of_stdin()
   redirected = input.file?.stat() else io.stat("/dev/stdin")
   if redirected is some(stat) and stat.kind is :file | :block_device {
@@ -291,11 +300,9 @@ fn run(command: Command) -> u8 {
   0
 }
 
-fn main() -> u8 {
-  // The only other way to exit with 0 is to ask for help.
-  claim if result == 0 { run returned 0 or cli.report returned 0 }
+fn run_and_report(command: Command) -> u8 {
+  claim if result == 0 { run returned 0 }
 
-  command = cli.read<Command>("flotsam") catch e { return cli.report(e) }
   run(command) catch e {
     match e {
       io.Error(error) => io.report(exit_trouble, "flotsam: {error}")
@@ -310,4 +317,22 @@ fn main() -> u8 {
       Obstacle(obstacle) => io.report(exit_refused, "flotsam: {system.unquoted_line("{obstacle}")}")
     }
   }
+}
+
+fn messages_reach_input(command: Command) -> Bool {
+  match command {
+    :pack(input, _, _) | :unpack(input, _) => messages.would_reach(input.path())
+    :salvage(input, _, _, options, _) | :scan(input, options) | :gather(input, _, options, _) =>
+      messages.would_reach(input.path())
+        or options.lost_file.any(list => messages.would_reach(list.path()))
+  }
+}
+
+fn main() -> u8 {
+  // The only other way to exit with 0 is to ask for help.
+  claim if result == 0 { run returned 0 or cli.report returned 0 }
+
+  command = cli.read<Command>("flotsam") catch e { return cli.report(e) }
+  if not messages_reach_input(command) { return run_and_report(command) }
+  with Log = system.Off {}, Stderr = messages.Muted {} { run_and_report(command) }
 }

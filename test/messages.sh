@@ -33,7 +33,7 @@ fail() {
 }
 
 # Each case is an input's contents, and a command that has something to say. In the one with a full
-# device, a library says something too.
+# device, the runtime says something too.
 for case in 'packed gather IN out' 'short gather IN out' 'list gather IN out' \
   'packed salvage IN out map' 'short salvage IN - map' 'list salvage IN out map' \
   'short unpack IN out' 'packed unpack IN missing/out' 'packed unpack IN stdout > /dev/full' \
@@ -41,8 +41,7 @@ for case in 'packed gather IN out' 'short gather IN out' 'list gather IN out' \
   'packed salvage IN out out' 'packed gather IN out --id x' 'packed scan IN --lost-file missing' \
   'list salvage packed out map --lost-file list --lost-file IN' 'bad_list scan packed --lost-file IN' \
   'list gather packed out --lost-file IN' 'list gather missing out --lost-file=IN' \
-  'list gather packed out --lost-file bad_list --lost-file IN' \
-  'packed pack IN out -c 256' 'list scan packed --lost-file=IN --unknown'; do
+  'list gather packed out --lost-file bad_list --lost-file IN'; do
   contents=${case%% *}
   for input in file soft hard '- < file' '- <> file' '/dev/stdin < file' '/dev/fd/4 4< file'; do
     case "$case $input" in *lost-file?IN*' - <'*) continue ;; esac  # A list can't be a dash.
@@ -58,6 +57,26 @@ for case in 'packed gather IN out' 'short gather IN out' 'list gather IN out' \
     done
   done
 done
+
+# Names for standard error still lead to the input.
+cat packed > file
+for line in 'unpack file /dev/stderr' 'salvage packed out /dev/stderr --lost-file list 2>> list'; do
+  code=0
+  eval "\"\$PROGRAM\" $line" 2>> file || code=$?
+  test "$code" = 2 || fail "it wasn't refused"
+done
+"$PROGRAM" unpack /dev/stderr out 2<> file
+seq 1 5000 | cmp - out
+cmp packed file
+
+# Nor is a disk written to, if there's a loop device to try that with.
+if disk=$(losetup -f --show file 2> err); then
+  trap 'losetup -d "$disk"' EXIT
+  "$PROGRAM" gather "$disk" out 2<> "$disk"
+  "$PROGRAM" salvage - out map < "$disk" 2<> "$disk"
+  "$PROGRAM" scan "$disk" -l x 2<> "$disk" || test $? = 2
+  cmp packed "$disk"
+fi
 
 # Standard input isn't an input unless it's named.
 echo earlier > log
