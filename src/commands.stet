@@ -216,7 +216,14 @@ fn unpack_frames(edit input: Input, write: fn([u8]) fails io.Error) -> Transcrip
 // between, the map is locked against other runs.
 pub fn salvage(edit input: Input, out: Path?, map: Path?, edit salvager: Salvager) {
   proved require input.is_unread(), salvager.frame_count == 0
-  claim if succeeds { salvage_frames returned _ }
+
+  // The salvager is given all of the input, in order.
+  claim every image: List<u8> {
+    if succeeds and reads(old input.reader, image) {
+      salvager.image.size == image.size.ceil_div(512) and salvager.was_given(image)
+    }
+  }
+
   claim if succeeds {
     salvager.is_sound() and salvager.has_settings_of(old salvager)
   }
