@@ -189,9 +189,10 @@ fn salvage(input: Path?, output: Path?, map: Path?, options: Lost, choice: Choic
   if are_one_output(output, map) { fail one_output }
   if output is some(path) and leftovers.would_remove(map, path) { fail output_is_leftover }
 
+  // The input is opened first, so that it's measured before any wait for a list.
+  var opened = open_input(input, [output, map])
   lost = LostSectors(lost_ranges(options, [output, map]), options.sector_size)
   var salvager = Salvager(lost, choice.id.map(id => parse_id(id)))
-  var opened = open_input(input, [output, map])
   is_quiet = destinations.gets_messages(output) or destinations.gets_messages(map)
   commands.salvage(edit opened, output, map, edit salvager) catch NoFrame(_) {
     if not destinations.gets_messages(output) {
@@ -220,8 +221,8 @@ fn scan(image: Path?, options: Lost) -> u8 {
 
   claim if succeeds { commands.scan returned _ }
 
-  lost = LostSectors(lost_ranges(options, [none]), options.sector_size)
   var opened = open_input(image, [none])
+  lost = LostSectors(lost_ranges(options, [none]), options.sector_size)
   if commands.scan(edit opened, lost) { 0 } else { exit_incomplete }
 }
 
@@ -244,9 +245,9 @@ fn gather(image: Path?, output: Path?, options: Lost, choice: Choice) -> u8 {
 
   claim if succeeds { commands.gather returned _ }
 
+  var opened = open_to_reread(image, [output], if_stream: read_once)
   lost = LostSectors(lost_ranges(options, [output]), options.sector_size)
   only_id = choice.id.map(id => parse_id(id))
-  var opened = open_to_reread(image, [output], if_stream: read_once)
   is_quiet = destinations.gets_messages(output)
   holding = commands.gather(edit opened, output, lost, only_id)
   if not is_quiet { io.print_error("flotsam: {holding.summary()}") }

@@ -55,6 +55,18 @@ try_commands() {
 input=image
 try_commands :
 
+# The image is measured at the start, however long a list takes to arrive.
+mkfifo list
+for command in 'salvage image out map' 'scan image' 'gather image out'; do
+  seq 1 5000 | "$PROGRAM" pack - image
+  "$PROGRAM" $command --lost-file list > printed 2> err &
+  { truncate -s 4096 image; echo 1; } > list
+  if wait $! || ! grep -q 'has changed' err; then
+    echo "$command, with a slow list: $(cat err)"
+    failures=$((failures + 1))
+  fi
+done
+
 if input=$(losetup -f --show image 2> err); then
   trap 'losetup -d "$input"' EXIT
   try_commands 'losetup -c "$input"'
