@@ -1,7 +1,8 @@
 # Notes
 
 ## Open questions
-None.
+- Is `pack in out -c 256 2>> in` "too wrong to tell its inputs"? It's taken to be, like any command
+  line that the parser refuses, so its message is appended to `in`.
 
 ## Rules that must always hold
 1. A byte that's reported as recovered equals the original, and sits at its original position.
@@ -12,7 +13,7 @@ None.
 6. Nothing in a sector that I listed as lost is believed, however good it looks.
 7. No output, message or clearing up changes or removes an input, and nothing in one can crash the
    program. That leaves out an output that reaches an input through another device, such as a
-   partition's whole disk or a loop device's image, and the messages that README.md excuses.
+   partition's whole disk or a loop device's image, and the messages that README.md lists as limits.
 8. Gather writes every frame of my file that counts, exactly as found and at its own place, and
    otherwise only zeros.
 9. However an undamaged file is scattered, in fragments of two or more frames, gather gives it back
@@ -22,7 +23,7 @@ None.
 11. Two damaged copies that were packed that way separately mend each other in gather, just as two
     copies of one packed file do.
 12. A salvage with no frame to use never destroys what my output file held.
-13. An input that's cut short during a run never passes for whole.
+13. An input that's cut short during a run never passes for whole, within README.md's limits.
 
 ## Other rules
 - Without `--repeatable`, packing the same input twice gives different bytes, because each packed
@@ -62,7 +63,7 @@ None.
   stream, or if its disk has no locks.
 - Standard output counts as an output, so it can't be redirected to an input, even to append.
 - Salvage and gather print no summary if standard error leads to the same file or pipe as an output.
-  An error's message goes there even so, unless it's about salvage keeping that very file.
+  An error's message goes there even so, unless it would change an output that salvage is keeping.
 - The data and the map can't go to one file or pipe, even by way of standard output. If two new
   names only turn out to be one file once the data is saved, salvage keeps that and exits with 2.
 - Scan and gather ignore a short last block, any block that overlaps a listed sector, and any frame
