@@ -63,7 +63,8 @@
   stream, or if its disk has no locks.
 - Standard output counts as an output, so it can't be redirected to an input, even to append.
 - Salvage and gather print no summary if standard error leads to the same file or pipe as an output.
-  An error's message goes there even so, unless it would change an output that salvage is keeping.
+  An error's message goes there even so, except that salvage doesn't say why it has kept its output
+  if that would change it.
 - The data and the map can't go to one file or pipe, even by way of standard output. If two new
   names only turn out to be one file once the data is saved, salvage keeps that and exits with 2.
 - Scan and gather ignore a short last block, any block that overlaps a listed sector, and any frame
