@@ -1,9 +1,5 @@
 # Notes
 
-## Open questions
-- Is `pack in out -c 256 2>> in` "too wrong to tell its inputs"? It's taken to be, like any command
-  line that the parser refuses, so its message is appended to `in`.
-
 ## Rules that must always hold
 1. A byte that's reported as recovered equals the original, and sits at its original position.
 2. A byte that's copied from an unknown byte is unknown too, however many copies lie between.
@@ -13,7 +9,8 @@
 6. Nothing in a sector that I listed as lost is believed, however good it looks.
 7. No output, message or clearing up changes or removes an input, and nothing in one can crash the
    program. That leaves out an output that reaches an input through another device, such as a
-   partition's whole disk or a loop device's image, and the messages that README.md lists as limits.
+   partition's whole disk or a loop device's image, the message for a command line that the parser
+   refuses, and the runtime's own lines on a disk.
 8. Gather writes every frame of my file that counts, exactly as found and at its own place, and
    otherwise only zeros.
 9. However an undamaged file is scattered, in fragments of two or more frames, gather gives it back
@@ -73,6 +70,7 @@
   within a piece counts as damage for that, even if another piece has the missing frames.
 - Scan prints its heading even if it lists nothing. It lists a file even if its frames disagree.
 - Gather reads its image more than once, so that has to be a file or a disk. It may be `-` only if
-  standard input is such a file, unread and not open for writing. Anything else exits with 2.
+  standard input is a file, unread and not open for writing. Anything else exits with 2, even a disk
+  on standard input.
 - Gather opens its output only once it has chosen a file and found that its frames agree. If several
   pairs disagree, it shows one. If it notices that the image has changed, it exits with 2.
