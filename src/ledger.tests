@@ -1,7 +1,8 @@
 // The blocks in the cases of the ticket that added scan and gather, byte for byte.
 import codec
 
-fn block(marker: Str, tokens: Str) -> List<u8> {
+// Returns a frame from its marker and its tokens, both in hexadecimal.
+pub fn block(marker: Str, tokens: Str) -> List<u8> {
   var bytes = codec.from_hex(marker + tokens) else panic("that isn't hexadecimal")
   bytes.grow_to(512, 0)
   bytes
