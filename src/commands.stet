@@ -10,6 +10,7 @@ import ./holes
 import ./images { Place, all_agree, is_candidate, is_gathered, is_meant }
 import ./inputs { Input }
 import ./inventory { Holding }
+import ./old_maps { OldMap }
 import ./packer { Packer, segment_size }
 import ./pieces { Fragment, Survey, are_found_in, is_in }
 import ./promises { has_no_hidden_damage, has_read, notices_all_damage }
@@ -231,7 +232,7 @@ pub fn salvage(edit input: Input, out: Path?, map: Path?, edit salvager: Salvage
   claim never uses Stdin except [salvage_frames]
   claim never uses Salvager.add except [salvage_frames]
 
-  var old_map = destinations.OldMap(map)
+  var old_map = OldMap(map)
   io.save_or_print(map, write_map => {
     // A stream is written as the input is decoded, and a file only once that has succeeded.
     old_map.withdraw_if_streamed(out)
@@ -250,7 +251,7 @@ pub fn salvage(edit input: Input, out: Path?, map: Path?, edit salvager: Salvage
 }
 
 // Withdraws the old map just before the output is saved, unless that would only empty it.
-fn make_way(out: Path?, edit old_map: destinations.OldMap, has_frame: Bool) {
+fn make_way(out: Path?, edit old_map: OldMap, has_frame: Bool) {
   claim if succeeds and not has_frame { last destinations.would_replace_data(out) returned false }
 
   if not has_frame and destinations.would_replace_data(out) { fail NoFrame {} }

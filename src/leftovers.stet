@@ -11,7 +11,7 @@ import ./destinations
 pub fn would_remove(output: Path?, path: Path) -> Bool {
   named = output else return false
   name = real_name(path) else return false
-  if not file_trees.is_unfinished(name) or not destinations.is_saved_whole(named) { return false }
+  if not file_trees.is_unfinished(name) or not destinations.gets_new_file(named) { return false }
 
   target = file_details.resolve_link(named)
   target_name = target.name() else return false
