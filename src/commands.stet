@@ -14,6 +14,7 @@ import ./old_maps { OldMap }
 import ./packer { Packer, segment_size }
 import ./pieces { Fragment, Survey, are_found_in, is_in }
 import ./promises { has_no_hidden_damage, has_read, notices_all_damage }
+import ./safety { Clash }
 import ./salvager { Salvager }
 import ./sectors { LostSectors }
 import ./transcripts { Transcript }
@@ -21,10 +22,6 @@ import ./destinations
 
 // Enough segments to keep many cores busy.
 const batch_size = 16 * segment_size
-
-pub data Misuse { message: LogLine }
-
-pub const one_output = Misuse { message: "the output and the map have to differ" }
 
 // Salvage had no frame to use, and would have emptied its output.
 pub data NoFrame {}
@@ -243,7 +240,7 @@ pub fn salvage(edit input: Input, out: Path?, map: Path?, edit salvager: Salvage
     })
 
     // Two new names can turn out to be one file, as a link and its missing target do.
-    if (out, map) is (some(a), some(b)) and io.is_same_file(a, b) { fail one_output }
+    if (out, map) is (some(a), some(b)) and io.is_same_file(a, b) { fail Clash.output_is_map }
     write_map(salvager.map_ending())
   })
 

@@ -11,6 +11,9 @@ pub unique type Input {
 }
   claim if @file is some(file) { file.name == @reader.name }
 
+// Whether it keeps its bytes, so that it can be read again or be overwritten, as a pipe can't.
+pub fn is_file_or_disk(stat: io.Stat) -> Bool { stat.kind is :file | :block_device }
+
 // Whether it's at its start, and won't stop before the end.
 pub spec fn Input.is_unread(self) -> Bool {
   @reader.position() == 0 and @reader.end == system.no_limit

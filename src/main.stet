@@ -3,16 +3,15 @@ import cli
 import io
 import system
 import unix { Stderr }
-import ./commands { Misuse, NoFrame, one_output }
+import ./commands { NoFrame }
 import ./decoder { Refusal }
 import ./gatherer { Obstacle }
-import ./inputs { Input }
+import ./inputs { Input, is_file_or_disk }
 import ./packer { TooLarge }
+import ./safety { Clash, open_and_shield }
 import ./salvager { Salvager }
 import ./sectors { BadSector, LostSectors, SectorRange, SectorSize }
 import ./destinations
-import ./leftovers
-import ./messages
 
 // Compresses files so that most of one survives the loss of some sectors. Any file may be -.
 type Command =
@@ -54,68 +53,21 @@ const exit_incomplete: u8 = 1
 const exit_trouble: u8 = 2
 const exit_refused: u8 = 3
 
+data Misuse { message: LogLine }
+
 const read_once = Misuse { message: "the image is read more than once, so name a file or a disk" }
 
 const not_repeatable = Misuse {
   message: "--repeatable reads the input twice, so name a file or a disk",
 }
 
-const input_is_leftover = Misuse {
-  message: "writing an output would remove an input, which a killed run left for that name",
-}
-
-const output_is_leftover = Misuse {
-  message: "writing the map would remove the output, which a killed run left for that name",
-}
-
-// Opens an input, unless writing one of the outputs would replace or remove it. None is a standard
-// stream.
-fn open_input(path: Path?, outputs: [Path?]) -> Input {
-  claim if succeeds { result.is_unread() }
-
-  input = if path is some(named) {
-    if io.stat(named) is some(stat) { refuse_to_replace(named, stat, outputs) }
-    Input.of(io.open(named))
-  } else {
-    open_stdin(outputs)
-  }
-
-  if messages.would_reach(path) { messages.close_standard_error() }
-  input
-}
-
-fn open_stdin(outputs: [Path?]) -> Input {
-  input = Input.of_stdin()
-  redirected = input.file?.stat() else io.stat("/dev/stdin")
-  if redirected is some(stat) and stat.kind is :file | :block_device {
-    refuse_to_replace("/dev/stdin", stat, outputs)
-  }
-
-  input
-}
-
-// The same, for an input that has to be read more than once.
+// Opens an input that has to be read more than once.
 fn open_to_reread(path: Path?, outputs: [Path?], if_stream: Misuse) -> Input {
   claim if succeeds { result.is_unread() and result.file is not none }
 
-  input = open_input(path, outputs)
-  if input.file?.stat().kind is not some(:file | :block_device) { fail if_stream }
+  input = open_and_shield(path, outputs)
+  if not (input.file is some(file) and is_file_or_disk(file.stat())) { fail if_stream }
   input
-}
-
-fn refuse_to_replace(name: Path, input: io.Stat, outputs: [Path?]) {
-  for output in outputs {
-    is_input = match output {
-      some(path) => io.stat(path) is some(stat) and stat.is_same_file(input)
-      none => input.kind is :file | :block_device and destinations.is_standard_output(input)
-    }
-
-    if is_input {
-      fail Misuse { message: "an output would overwrite an input" }
-    }
-
-    if leftovers.would_remove(output, name) { fail input_is_leftover }
-  }
 }
 
 fn lost_ranges(options: Lost, outputs: [Path?]) -> List<SectorRange> {
@@ -138,7 +90,7 @@ fn lost_ranges(options: Lost, outputs: [Path?]) -> List<SectorRange> {
 
   var ranges = options.lost.flat_map(list => sectors.parse(list))
   for file in options.lost_file {
-    ranges.append(sectors.parse(open_input(file.path(), outputs).read_all().utf8_lossy()))
+    ranges.append(sectors.parse(open_and_shield(file.path(), outputs).read_all().utf8_lossy()))
   }
 
   ranges
@@ -148,17 +100,6 @@ fn parse_id(text: Str) -> u32 {
   number = text.parse_digits(16).map(digits => u32.of(digits))
   some(some(id)) = number else fail Misuse { message: "--id takes up to 8 hexadecimal digits" }
   id
-}
-
-fn are_one_output(first: Path?, second: Path?) -> Bool {
-  match (first, second) {
-    (none, none) => true
-    (some(a), some(b)) if io.stat(a) is not none or io.stat(b) is not none => io.is_same_file(a, b)
-    // Only new names are compared by their full paths, since a pipe doesn't have one.
-    (some(a), some(b)) => io.is_within(a, b) and io.is_within(b, a)
-    (some(path), none) | (none, some(path)) =>
-      io.stat(path) is some(stat) and destinations.is_standard_output(stat)
-  }
 }
 
 fn salvage(input: Path?, output: Path?, map: Path?, options: Lost, choice: Choice) -> u8 {
@@ -186,11 +127,10 @@ fn salvage(input: Path?, output: Path?, map: Path?, options: Lost, choice: Choic
       and (result == 0) == not has_holes
   }
 
-  if are_one_output(output, map) { fail one_output }
-  if output is some(path) and leftovers.would_remove(map, path) { fail output_is_leftover }
+  safety.refuse_if_map_clashes(output, map)
 
   // The input is opened first, so that it's measured before any wait for a list.
-  var opened = open_input(input, [output, map])
+  var opened = open_and_shield(input, [output, map])
   lost = LostSectors(lost_ranges(options, [output, map]), options.sector_size)
   var salvager = Salvager(lost, choice.id.map(id => parse_id(id)))
   is_quiet = destinations.gets_messages(output) or destinations.gets_messages(map)
@@ -221,7 +161,7 @@ fn scan(image: Path?, options: Lost) -> u8 {
 
   claim if succeeds { commands.scan returned _ }
 
-  var opened = open_input(image, [none])
+  var opened = open_and_shield(image, [none])
   lost = LostSectors(lost_ranges(options, [none]), options.sector_size)
   if commands.scan(edit opened, lost) { 0 } else { exit_incomplete }
 }
@@ -285,11 +225,11 @@ fn run(command: Command) -> u8 {
       commands.pack_repeatably(edit opened, output.path(), options.chain_limit)
     }
     :pack(input, output, options) => {
-      var opened = open_input(input.path(), [output.path()])
+      var opened = open_and_shield(input.path(), [output.path()])
       commands.pack(edit opened, output.path(), options.chain_limit)
     }
     :unpack(input, output) => {
-      var opened = open_input(input.path(), [output.path()])
+      var opened = open_and_shield(input.path(), [output.path()])
       commands.unpack(edit opened, output.path())
     }
     :salvage(input, output, map, options, choice) =>
@@ -308,6 +248,7 @@ fn run_and_report(command: Command) -> u8 {
     match e {
       io.Error(error) => io.report(exit_trouble, "flotsam: {error}")
       Misuse(misuse) => io.report(exit_trouble, "flotsam: {misuse.message}")
+      Clash(clash) => io.report(exit_trouble, "flotsam: {clash.message}")
       BadSector(bad) =>
         io.report(exit_trouble, "flotsam: {bad.item} isn't a sector or a range of them")
       TooLarge(_) => io.report(exit_refused, "flotsam: the input has 256 TiB or more")
@@ -320,12 +261,12 @@ fn run_and_report(command: Command) -> u8 {
   }
 }
 
-fn messages_reach_input(command: Command) -> Bool {
+// All that a command reads, which includes its lists of sectors.
+fn inputs_of(command: Command) -> List<Path?> {
   match command {
-    :pack(input, _, _) | :unpack(input, _) => messages.would_reach(input.path())
+    :pack(input, _, _) | :unpack(input, _) => [input.path()]
     :salvage(input, _, _, options, _) | :scan(input, options) | :gather(input, _, options, _) =>
-      messages.would_reach(input.path())
-        or options.lost_file.any(list => messages.would_reach(list.path()))
+      [input.path()] + options.lost_file.map(list => list.path())
   }
 }
 
@@ -334,6 +275,7 @@ fn main() -> u8 {
   claim if result == 0 { run returned 0 or cli.report returned 0 }
 
   command = cli.read<Command>("flotsam") catch e { return cli.report(e) }
-  if not messages_reach_input(command) { return run_and_report(command) }
-  with Log = system.Off {}, Stderr = messages.Muted {} { run_and_report(command) }
+  must_be_silent = inputs_of(command).any(input => safety.messages_would_reach(input))
+  if not must_be_silent { return run_and_report(command) }
+  with Log = system.Off {}, Stderr = safety.Muted {} { run_and_report(command) }
 }
