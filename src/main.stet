@@ -102,23 +102,27 @@ fn parse_id(text: Str) -> u32 {
   id
 }
 
+// Whether the lost blocks are just those in the sectors that were read from the lists.
+spec fn follows_lists(lost: LostSectors, options: Lost) -> Bool {
+  any lost_ranges(_, _) returned ranges {
+    every block: Int {
+      lost.lists(block) == sectors.is_listed(ranges, options.sector_size, block)
+    }
+  }
+}
+
+// Whether the id is the one that was read from --id, or is none if there was no --id.
+spec fn follows_choice(only_id: u32?, choice: Choice) -> Bool {
+  if choice.id is none {
+    only_id is none
+  } else {
+    any parse_id(_) returned id { only_id == id }
+  }
+}
+
 fn salvage(input: Path?, output: Path?, map: Path?, options: Lost, choice: Choice) -> u8 {
-  claim before commands.salvage(_, _, _, given) {
-    any lost_ranges(_, _) returned ranges {
-      every frame: Int {
-        given.lost.lists(frame) == sectors.is_listed(ranges, options.sector_size, frame)
-      }
-    }
-  }
-
-  claim before commands.salvage(_, _, _, given) {
-    if choice.id is none {
-      given.only_id is none
-    } else {
-      any parse_id(_) returned id { given.only_id == id }
-    }
-  }
-
+  claim before commands.salvage(_, _, _, given) { follows_lists(given.lost, options) }
+  claim before commands.salvage(_, _, _, given) { follows_choice(given.only_id, choice) }
   claim if succeeds and commands.salvage failed NoFrame(_) {
     result == exit_trouble
   } else if succeeds {
@@ -151,14 +155,7 @@ fn salvage(input: Path?, output: Path?, map: Path?, options: Lost, choice: Choic
 }
 
 fn scan(image: Path?, options: Lost) -> u8 {
-  claim before commands.scan(_, given) {
-    any lost_ranges(_, _) returned ranges {
-      every block: Int {
-        given.lists(block) == sectors.is_listed(ranges, options.sector_size, block)
-      }
-    }
-  }
-
+  claim before commands.scan(_, lost) { follows_lists(lost, options) }
   claim if succeeds { commands.scan returned _ }
 
   var opened = open_and_shield(image, [none])
@@ -167,22 +164,8 @@ fn scan(image: Path?, options: Lost) -> u8 {
 }
 
 fn gather(image: Path?, output: Path?, options: Lost, choice: Choice) -> u8 {
-  claim before commands.gather(_, _, given, _) {
-    any lost_ranges(_, _) returned ranges {
-      every block: Int {
-        given.lists(block) == sectors.is_listed(ranges, options.sector_size, block)
-      }
-    }
-  }
-
-  claim before commands.gather(_, _, _, given) {
-    if choice.id is none {
-      given is none
-    } else {
-      any parse_id(_) returned id { given == id }
-    }
-  }
-
+  claim before commands.gather(_, _, lost, _) { follows_lists(lost, options) }
+  claim before commands.gather(_, _, _, only_id) { follows_choice(only_id, choice) }
   claim if succeeds { commands.gather returned _ }
 
   var opened = open_to_reread(image, [output], if_stream: read_once)
