@@ -15,16 +15,13 @@ import ./packer { Packer, segment_size }
 import ./pieces { Fragment, Survey, are_found_in, is_in }
 import ./promises { has_no_hidden_damage, has_read, notices_all_damage }
 import ./safety { Clash }
-import ./salvager { Salvager }
+import ./salvager { NoFrame, Salvager }
 import ./sectors { LostSectors }
 import ./transcripts { Transcript }
 import ./destinations
 
 // Enough segments to keep many cores busy.
 const batch_size = 16 * segment_size
-
-// Salvage had no frame to use, and would have emptied its output.
-pub data NoFrame {}
 
 // Whether a reader that was new at `start` could be reading these contents, as far as it has seen.
 spec fn reads(start: io.Reader, contents: [u8]) -> Bool {
@@ -236,7 +233,7 @@ pub fn salvage(edit input: Input, out: Path?, map: Path?, edit salvager: Salvage
     write_map(holes.heading)
     io.save_or_print(out, write_data => {
       salvage_frames(edit input, edit salvager, write_data, write_map)
-      make_way(out, edit old_map, salvager.has_used_a_frame())
+      withdraw_map_or_refuse(out, edit old_map, salvager.why_no_frame())
     })
 
     // Two new names can turn out to be one file, as a link and its missing target do.
@@ -247,15 +244,18 @@ pub fn salvage(edit input: Input, out: Path?, map: Path?, edit salvager: Salvage
   _ = take old_map
 }
 
-// Withdraws the old map just before the output is saved, unless that would only empty it.
-fn make_way(out: Path?, edit old_map: OldMap, has_frame: Bool) {
-  claim if succeeds and not has_frame { last destinations.would_replace_data(out) returned false }
+// Withdraws the old map just before the output is saved. But if there was no frame to use, and the
+// save would only empty the output, this fails with the reason.
+fn withdraw_map_or_refuse(out: Path?, edit old_map: OldMap, no_frame: NoFrame?) {
+  claim if succeeds and no_frame is not none {
+    last destinations.would_replace_data(out) returned false
+  }
 
-  if not has_frame and destinations.would_replace_data(out) { fail NoFrame {} }
+  if no_frame is some(reason) and destinations.would_replace_data(out) { fail reason }
   old_map.withdraw()
 
   // Another run may have saved the output while this one waited for its turn.
-  if not has_frame and destinations.would_replace_data(out) { fail NoFrame {} }
+  if no_frame is some(reason) and destinations.would_replace_data(out) { fail reason }
 }
 
 // The last frame is short if the input ends partway through it.

@@ -3,13 +3,13 @@ import cli
 import io
 import system
 import unix { Stderr }
-import ./commands { NoFrame }
+import ./commands
 import ./decoder { Refusal }
 import ./gatherer { Obstacle }
 import ./inputs { Input, is_file_or_disk }
 import ./packer { TooLarge }
 import ./safety { Clash, open_and_shield }
-import ./salvager { Salvager }
+import ./salvager { NoFrame, Salvager }
 import ./sectors { BadSector, LostSectors, SectorRange, SectorSize }
 import ./destinations
 
@@ -138,10 +138,10 @@ fn salvage(input: Path?, output: Path?, map: Path?, options: Lost, choice: Choic
   lost = LostSectors(lost_ranges(options, [output, map]), options.sector_size)
   var salvager = Salvager(lost, choice.id.map(id => parse_id(id)))
   is_quiet = destinations.gets_messages(output) or destinations.gets_messages(map)
-  commands.salvage(edit opened, output, map, edit salvager) catch NoFrame(_) {
+  commands.salvage(edit opened, output, map, edit salvager) catch NoFrame(reason) {
     if not destinations.gets_messages(output) {
       outcome = "there's nothing to salvage, so the output is left as it was"
-      io.print_error("flotsam: {outcome}: {salvager.why_no_frame()}")
+      io.print_error("flotsam: {outcome}: {reason}")
     }
 
     return exit_trouble

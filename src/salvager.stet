@@ -5,9 +5,21 @@ import ./frames { Marker, frame_size }
 import ./holes { HoleMap, hole_lines, is_in_hole, last_lines }
 import ./sectors { LostSectors }
 
-// What became of the input's frames.
+// Why there's no frame to use: none is intact and unlisted, or all that are have another id than
+// the chosen one, such as this.
+pub type NoFrame = none_intact | only_foreign(u32)
+
+pub NoFrame is Shown {
+  fn text(self) -> Text {
+    match self {
+      :none_intact => "no frame is intact, apart from any that are listed as lost"
+      :only_foreign(id) => "no intact frame has that id, but one has {id_text(id)}"
+    }
+  }
+}
+
+// What became of the frames that weren't decoded.
 data Tally {
-  intact: Size = 0,
   damaged: Size = 0,  // not listed, but failed their checksums
   first_damaged: Size? = none,
   foreign: Size = 0,  // intact, but with another id than the chosen one
@@ -98,7 +110,6 @@ pub fn Salvager.add<E>(
   opened = if is_listed { none } else { frames.open(number, frame) }
   if opened is some((marker, payload)) and @wants(marker) {
     @map.add_all(@decoder.add(number, marker, payload, write_data), write_map)
-    @tally.intact += 1
   } else if @decoder.has_ended {
     @tally.has_trailing = true
   } else if opened is some((marker, _)) {
@@ -125,9 +136,10 @@ pub fn Salvager.has_holes(self) -> Bool {
   @map.lost_bytes > 0 or @map.copied_bytes > 0 or not @decoder.has_ended
 }
 
-pub fn Salvager.has_used_a_frame(self) -> Bool {
+// Returns none once it has used a frame.
+pub fn Salvager.why_no_frame(self) -> NoFrame? {
   claim if @is_sound() {
-    result == any number, frame in @image { @believes(number, frame) }
+    (result is none) == any number, frame in @image { @believes(number, frame) }
   }
 
   // The decoder's latest frame is never one that it skipped.
@@ -136,15 +148,8 @@ pub fn Salvager.has_used_a_frame(self) -> Bool {
     @believes(latest, @image[latest])
   }
 
-  @decoder.has_begun()
-}
-
-// Says why, if it has used none.
-pub fn Salvager.why_no_frame(self) -> Text {
-  match @tally.foreign_id {
-    some(id) => "no intact frame has that id, but one has {id_text(id)}"
-    none => "no frame is intact, apart from any that are listed as lost"
-  }
+  if @decoder.has_begun() { return none }
+  if @tally.foreign_id is some(id) { :only_foreign(id) } else { :none_intact }
 }
 
 // Describes the outcome in a few lines, for the person who runs the command.
@@ -159,12 +164,11 @@ pub fn Salvager.summary(self) -> Text {
   }
 
   text.add("\n")
-  if @tally.intact == 0 and @tally.foreign > 0 {
-    text.add("no intact frame has that id\n")
-  } else if @tally.intact == 0 {
-    text.add("no frame is intact, so this may not be a packed file\n")
-  } else if not @decoder.has_ended {
-    text.add("the end is lost, so the original was longer than that\n")
+  match @why_no_frame() {
+    some(:only_foreign(_)) => text.add("no intact frame has that id\n")
+    some(:none_intact) => text.add("no frame is intact, so this may not be a packed file\n")
+    none if @decoder.has_ended => {}
+    none => text.add("the end is lost, so the original was longer than that\n")
   }
 
   if @tally.first_damaged is some(number) {
