@@ -21,7 +21,7 @@ import ./transcripts { Transcript }
 import ./destinations
 
 // Enough segments to keep many cores busy.
-const batch_size = 16 * segment_size
+const bytes_per_batch = 16 * segment_size
 
 // Whether a reader that was new at `start` could be reading these contents, as far as it has seen.
 spec fn reads(start: io.Reader, contents: [u8]) -> Bool {
@@ -59,7 +59,7 @@ pub fn pack_repeatably(edit input: Input, out: Path?, chain_limit: u8) {
     every original: List<u8> {
       if io.holds(old input.reader.name, original) and original.size <= system.no_limit {
         reads(again.reader, original)
-          and id == u32.wrap(hash_of(original, batch_size, seed_of(chain_limit)))
+          and id == u32.wrap(hash_of(original, bytes_per_batch, seed_of(chain_limit)))
       }
     }
   }
@@ -81,23 +81,23 @@ pub fn pack_repeatably(edit input: Input, out: Path?, chain_limit: u8) {
 fn fingerprint_of(edit input: Input, chain_limit: u8) -> Fingerprint {
   claim every original: List<u8> {
     if succeeds and reads(old input.reader, original) {
-      result.hash == hash_of(original, batch_size, seed_of(chain_limit))
+      result.hash == hash_of(original, bytes_per_batch, seed_of(chain_limit))
         and input.size_read() == original.size
     }
   }
 
   var fingerprint = Fingerprint(chain_limit)
-  while input.fill(batch_size + 1) > batch_size {
+  while input.fill(bytes_per_batch + 1) > bytes_per_batch {
     invariant every original: List<u8> {
       if reads(old input.reader, original) {
         input.reader.position() <= original.size
-          and hash_of(original[input.reader.position()..], batch_size, fingerprint.hash)
-            == hash_of(original, batch_size, seed_of(chain_limit))
+          and hash_of(original[input.reader.position()..], bytes_per_batch, fingerprint.hash)
+            == hash_of(original, bytes_per_batch, seed_of(chain_limit))
       }
     }
 
-    fingerprint.add(input.buffered()[..batch_size])
-    input.skip(batch_size)
+    fingerprint.add(input.buffered()[..bytes_per_batch])
+    input.skip(bytes_per_batch)
   }
 
   fingerprint.add(input.buffered())
@@ -122,14 +122,14 @@ fn pack_batches(
   claim before Packer.add(packer, batch, is_last) {
     every original: List<u8> {
       if reads(old input.reader, original) {
-        batch == original[packer.input.size..].first_items(batch_size)
-          and is_last == (original.size - packer.input.size <= batch_size)
+        batch == original[packer.input.size..].first_items(bytes_per_batch)
+          and is_last == (original.size - packer.input.size <= bytes_per_batch)
       }
     }
   }
 
   var packer = Packer(file_id, chain_limit), output = Transcript()
-  while input.fill(batch_size + 1) > batch_size {
+  while input.fill(bytes_per_batch + 1) > bytes_per_batch {
     invariant packer.takes_more(),
       packer.output == output.bytes,
       packer.file_id == file_id,
@@ -140,9 +140,9 @@ fn pack_batches(
       }
     }
 
-    check(input.buffered()[..batch_size], false)
-    output.send(packer.add(input.buffered()[..batch_size], is_last: false), write)
-    input.skip(batch_size)
+    check(input.buffered()[..bytes_per_batch], false)
+    output.send(packer.add(input.buffered()[..bytes_per_batch], is_last: false), write)
+    input.skip(bytes_per_batch)
   }
 
   check(input.buffered(), true)

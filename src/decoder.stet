@@ -1,10 +1,9 @@
 // Puts the original together from a packed file's frames, in one pass.
-import codec
 import ./format {
   Contents, Source, are_in_reach, contents_of, is_intact, lost_sources, payload_sources,
   placed_sources, value_of,
 }
-import ./frames { Marker, Position, frame_size, payload_size }
+import ./frames { Marker, Position, frame_size, id_text, payload_size }
 import ./holes { Hole, is_in_hole }
 import ./tokens { max_distance, max_span }
 import ./transcripts { Transcript }
@@ -35,8 +34,6 @@ Refusal is Shown {
     }
   }
 }
-
-pub fn id_text(file_id: u32) -> Text { codec.hex(file_id.be_bytes()) }
 
 // For proofs, `frames` has what it has decoded, with none for each frame that was skipped, and
 // `holes` has all that it has returned.

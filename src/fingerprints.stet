@@ -19,12 +19,12 @@ pub type Fingerprint {
 }
 
 // The hash of an input that's cut into batches, all but the last of which are full.
-pub spec fn hash_of(input: [u8], batch_size: Int, seed: u64) -> u64 {
-  require batch_size > 0
+pub spec fn hash_of(input: [u8], bytes_per_batch: Int, seed: u64) -> u64 {
+  require bytes_per_batch > 0
   decreases input.size
 
-  if input.size <= batch_size { return batch_hash(input, seed) }
-  hash_of(input[batch_size..], batch_size, batch_hash(input[..batch_size], seed))
+  if input.size <= bytes_per_batch { return batch_hash(input, seed) }
+  hash_of(input[bytes_per_batch..], bytes_per_batch, batch_hash(input[..bytes_per_batch], seed))
 }
 
 pub spec fn seed_of(chain_limit: u8) -> u64 { packing_version * 256 + u64(chain_limit) }

@@ -7,6 +7,7 @@
 //   6 bytes  the position in the original of the first byte that this frame stands for
 //
 // Numbers are little-endian. The other 496 bytes are the payload, which holds whole tokens.
+import codec
 import crc
 import ./format { id_of, is_intact, is_last_frame, payload_of, position_of }
 
@@ -28,6 +29,9 @@ pub data Marker { file_id: u32, position: Position, is_last: Bool }
 pub spec fn Marker.is_in(self, frame: [u8]) -> Bool {
   @file_id == id_of(frame) and @position == position_of(frame) and @is_last == is_last_frame(frame)
 }
+
+// A file's id as messages and scan show it, and as --id takes it.
+pub fn id_text(file_id: u32) -> Text { codec.hex(file_id.be_bytes()) }
 
 // Returns the frame that belongs at this number in the file.
 pub fn seal(number: Size, marker: Marker, payload: [u8]) -> [u8; frame_size] {

@@ -1,9 +1,8 @@
 // Puts one packed file together from its fragments. It keeps no frames, but reads them again from
 // the image: once to check that they agree, and once to write them.
 import io
-import ./decoder { id_text }
 import ./format { frame_at }
-import ./frames { Marker, frame_size }
+import ./frames { Marker, frame_size, id_text }
 import ./images { Place, agree, all_agree, counts, has_frame, is_blank, is_gathered, is_meant }
 import ./pieces { Fragment, Piece, are_found_in, is_in, min_span }
 import ./sectors { LostSectors }
@@ -11,8 +10,8 @@ import ./transcripts { Transcript }
 
 part proofs/gatherer
 
-// How many frames are read at a time.
-const batch_size = 128
+// How many frames are read from the image at a time.
+const frames_per_batch = 128
 
 const blank = [u8(0); frame_size]
 
@@ -309,7 +308,10 @@ pub fn write_frames(
 
 // Reads a piece's frames from `first` on, stopping at `end` if that's within a batch.
 fn read_batch(image: io.File, piece: Piece, first: Size, end: Size) -> List<u8> {
-  claim if succeeds { result.size == min(end - first, batch_size) * frame_size }
+  claim if succeeds {
+    result.size == min(end - first, frames_per_batch) * frame_size
+  }
+
   claim every bytes: List<u8> {
     if succeeds and io.holds(image.name, bytes) {
       every i in 0..result.size / frame_size {
@@ -318,7 +320,7 @@ fn read_batch(image: io.File, piece: Piece, first: Size, end: Size) -> List<u8> 
     }
   }
 
-  size = min(end - first, batch_size) * frame_size
+  size = min(end - first, frames_per_batch) * frame_size
   image.read_exact(piece.offset_of(first), size) else fail image.error(:changed)
 }
 

@@ -1,6 +1,6 @@
 // Sums up what an image has of each packed file, from the fragments that count.
-import ./decoder { id_text }
 import ./pieces { Fragment }
+import ./frames { id_text }
 
 // `found` is how many different frames there are, and `total` is how many the whole file had.
 pub data Holding { found: Size, total: Size? }

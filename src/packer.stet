@@ -11,7 +11,7 @@ pub const segment_size = 1 << 20
 // The input has more bytes than a marker can count.
 pub data TooLarge {}
 
-// For proofs, `input` has all the pieces so far, and `output` all the frames that were returned.
+// For proofs, `input` has all the batches so far, and `output` all the frames that were returned.
 pub type Packer {
   pub readonly file_id: u32,
   pub readonly chain_limit: u8,
@@ -44,21 +44,21 @@ pub fn Packer.new(file_id: u32, chain_limit: u8) -> Packer {
   Packer { file_id, chain_limit }
 }
 
-// Returns the frames for the next piece of the input. Only the last piece may be empty.
-pub fn Packer.add(edit self, piece: [u8], is_last: Bool) -> List<u8> uses nothing {
-  require is_last or not piece.is_empty()
+// Returns the frames for the next batch of the input. Only the last batch may be empty.
+pub fn Packer.add(edit self, batch: [u8], is_last: Bool) -> List<u8> uses nothing {
+  require is_last or not batch.is_empty()
   proved require @takes_more()
   claim @file_id == old @file_id, @chain_limit == old @chain_limit
-  claim fails == (old @input.size + piece.size >= 1 << 48)
+  claim fails == (old @input.size + batch.size >= 1 << 48)
   claim if succeeds {
-    @input == old @input + piece and @output == old @output + result
+    @input == old @input + batch and @output == old @output + result
   }
 
   claim if succeeds {
     if is_last { is_packed(@output, @input, @file_id, @chain_limit) } else { @takes_more() }
   }
 
-  segments = if piece.is_empty() { [piece].list() } else { piece.chunks(segment_size).list() }
+  segments = if batch.is_empty() { [batch].list() } else { batch.chunks(segment_size).list() }
   chain_limit = @chain_limit
   tokenized = parallel.map(segments, segment => matcher.tokenize(segment, chain_limit))
   end = @frame_count + tokenized.sum(payloads => payloads.size)
@@ -73,7 +73,7 @@ pub fn Packer.add(edit self, piece: [u8], is_last: Bool) -> List<u8> uses nothin
     spec earlier = @sources_with(packed)
     spec done = @input + joined(segments[..i])
     proof format.packings_join(earlier, done, all_sources(payloads), segments[i], chain_limit)
-    prove done.size + segments[i].size <= @input.size + piece.size by {
+    prove done.size + segments[i].size <= @input.size + batch.size by {
       flat_map_join(segments[..i + 1], segments[i + 1..], segment => segment)
     }
 
@@ -95,7 +95,7 @@ pub fn Packer.add(edit self, piece: [u8], is_last: Bool) -> List<u8> uses nothin
     }
   }
 
-  @input = proof_only(@input + piece)
+  @input = proof_only(@input + batch)
   @output = proof_only(@output + packed)
   packed
 }

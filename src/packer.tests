@@ -11,9 +11,9 @@ test "an empty input is one frame" {
 test "the frames stand for the input, however it arrives" (seed: u32, sizes: [u16; 3], limit: u8) {
   var packer = Packer(seed, limit), input = List<u8>(), packed = List<u8>()
   for i, size in sizes {
-    piece = samples.repetitive(seed, Int(size) / 8 + Int(i < 2))
-    input.extend(piece)
-    packed.append(packer.add(piece, is_last: i == 2))
+    batch = samples.repetitive(seed, Int(size) / 8 + Int(i < 2))
+    input.extend(batch)
+    packed.append(packer.add(batch, is_last: i == 2))
   }
 
   origins = model.read_frames(packed).flatten()

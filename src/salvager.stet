@@ -1,7 +1,7 @@
 // Decides which frames of a damaged file to believe, and decodes those.
-import ./decoder { Decoder, Refusal, id_text }
+import ./decoder { Decoder, Refusal }
 import ./format { contents_of, frame_at, id_of, is_intact }
-import ./frames { Marker, frame_size }
+import ./frames { Marker, frame_size, id_text }
 import ./holes { HoleMap, hole_lines, is_in_hole, last_lines }
 import ./sectors { LostSectors }
 
