@@ -50,7 +50,7 @@ pub spec fn is_plan(distinct: [Fragment], image: [u8], lost: LostSectors, file_i
     })
     and every place: Place {
       if counts(image, lost, place) and place.file_id == file_id {
-        give(distinct, place.number, frame_at(image, place.block), image)
+        include_frame(distinct, place.number, frame_at(image, place.block), image)
       }
     }
 }
@@ -80,21 +80,21 @@ pub fn plan(image: io.File, fragments: [Fragment], only_id: u32?) -> List<Fragme
     }
   }
 
-  proof choice_is_meant(fragments, only_id)
+  proof chosen_file_is_meant(fragments, only_id)
   file_id = choose(fragments, only_id)
   own = fragments.filter(fragment => fragment.piece.file_id == file_id)
   sorted = own.sorted_by(fragment => fragment.first)
   proof own_fragments_agree(fragments, sorted, file_id)
   distinct = without_repeats(image, sorted)
-  proof parts_are_a_plan(fragments, sorted, distinct, file_id)
+  proof tails_are_a_plan(fragments, sorted, distinct, file_id)
   check_order(image, distinct)
   distinct
 }
 
 fn choose(fragments: [Fragment], only_id: u32?) -> u32 {
-  claim if succeeds { is_chosen(fragments, only_id, result) }
+  claim if succeeds { is_chosen_file(fragments, only_id, result) }
   claim every file_id: Int {
-    if is_chosen(fragments, only_id, file_id) { succeeds }
+    if is_chosen_file(fragments, only_id, file_id) { succeeds }
   }
 
   found = Set.of(fragments.map(fragment => fragment.piece.file_id)).keys()
@@ -112,24 +112,24 @@ fn without_repeats(image: io.File, sorted: [Fragment]) -> List<Fragment> {
     every j in i..sorted.size { sorted[i].first <= sorted[j].first }
   }
 
-  claim if succeeds { are_in_order(result) and are_parts_of(result, sorted) }
+  claim if succeeds { are_in_order(result) and are_tails_of(result, sorted) }
   claim every bytes: List<u8> {
-    if succeeds and io.holds(image.name, bytes) { have_frames_of(result, sorted, bytes) }
+    if succeeds and io.holds(image.name, bytes) { include_all_frames_of(result, sorted, bytes) }
   }
 
   claim every bytes: List<u8> {
-    if io.holds(image.name, bytes) and are_agreed(sorted, bytes) { never fails Obstacle(_) }
+    if io.holds(image.name, bytes) and all_frames_agree(sorted, bytes) { never fails Obstacle(_) }
   }
 
   var distinct = List<Fragment>()
   for i, fragment in sorted {
-    invariant are_in_order(distinct), are_parts_of(distinct, sorted)
+    invariant are_in_order(distinct), are_tails_of(distinct, sorted)
     invariant if distinct.last() is some(furthest) {
       any whole in sorted[..i] { whole.piece == furthest.piece and whole.end == furthest.end }
     }
 
     invariant every bytes: List<u8> {
-      if io.holds(image.name, bytes) { have_frames_of(distinct, sorted[..i], bytes) }
+      if io.holds(image.name, bytes) { include_all_frames_of(distinct, sorted[..i], bytes) }
     }
 
     var first = fragment.first
@@ -147,20 +147,22 @@ fn without_repeats(image: io.File, sorted: [Fragment]) -> List<Fragment> {
 // Fails unless two pieces have the same frames from `first` to just before `end`.
 fn compare(image: io.File, piece: Piece, other: Piece, first: Size, end: Size) {
   claim every bytes: List<u8> {
-    if io.holds(image.name, bytes) and are_same(piece, other, first, end, bytes) {
+    if io.holds(image.name, bytes) and have_same_frames(piece, other, first, end, bytes) {
       never fails Obstacle(_)
     }
   }
 
   claim every bytes: List<u8> {
-    if succeeds and io.holds(image.name, bytes) { are_same(piece, other, first, end, bytes) }
+    if succeeds and io.holds(image.name, bytes) {
+      have_same_frames(piece, other, first, end, bytes)
+    }
   }
 
   var number = first
   while number < end {
     invariant first <= number
     invariant every bytes: List<u8> {
-      if io.holds(image.name, bytes) { are_same(piece, other, first, number, bytes) }
+      if io.holds(image.name, bytes) { have_same_frames(piece, other, first, number, bytes) }
     }
 
     spec start = number
@@ -169,7 +171,7 @@ fn compare(image: io.File, piece: Piece, other: Piece, first: Size, end: Size) {
     for i in 0..ours.size / frame_size {
       invariant number == start + i
       invariant every bytes: List<u8> {
-        if io.holds(image.name, bytes) { are_same(piece, other, first, number, bytes) }
+        if io.holds(image.name, bytes) { have_same_frames(piece, other, first, number, bytes) }
       }
 
       prove ours.chunk(i, frame_size) == frame_at(ours, i)
@@ -188,22 +190,22 @@ data Sighting { piece: Piece, number: Size, marker: Marker }
 fn check_order(image: io.File, distinct: [Fragment]) {
   proved require are_in_order(distinct)
   claim every bytes: List<u8> {
-    if io.holds(image.name, bytes) and are_agreed(distinct, bytes) { never fails Obstacle(_) }
+    if io.holds(image.name, bytes) and all_frames_agree(distinct, bytes) { never fails Obstacle(_) }
   }
 
   var previous: Sighting? = none
   for index, fragment in distinct {
     invariant every bytes: List<u8> {
-      if io.holds(image.name, bytes) { is_sighted(previous, distinct, bytes) }
+      if io.holds(image.name, bytes) { is_sighting_from(previous, distinct, bytes) }
     }
 
-    invariant if previous is some(earlier) { earlier.number < end_of(distinct[..index]) }
+    invariant if previous is some(earlier) { earlier.number < end_of_last(distinct[..index]) }
 
     var number = fragment.first
     while number < fragment.end {
       invariant fragment.first <= number <= fragment.end
       invariant every bytes: List<u8> {
-        if io.holds(image.name, bytes) { is_sighted(previous, distinct, bytes) }
+        if io.holds(image.name, bytes) { is_sighting_from(previous, distinct, bytes) }
       }
 
       invariant if previous is some(earlier) { earlier.number < number }
@@ -213,7 +215,7 @@ fn check_order(image: io.File, distinct: [Fragment]) {
       for i in 0..batch.size / frame_size {
         invariant number == start + i
         invariant every bytes: List<u8> {
-          if io.holds(image.name, bytes) { is_sighted(previous, distinct, bytes) }
+          if io.holds(image.name, bytes) { is_sighting_from(previous, distinct, bytes) }
         }
 
         invariant if previous is some(earlier) { earlier.number < number }
@@ -258,20 +260,20 @@ pub fn write_frames(
 
   var output = Transcript(), number: Size = 0
   for index, fragment in distinct {
-    invariant number == end_of(distinct[..index])
+    invariant number == end_of_last(distinct[..index])
     invariant output.bytes.size == number * frame_size
     invariant every bytes: List<u8> {
-      if io.holds(image.name, bytes) { is_laid_out(output.bytes, distinct, bytes) }
+      if io.holds(image.name, bytes) { is_right_output(output.bytes, distinct, bytes) }
     }
 
     while number < fragment.first {
-      invariant end_of(distinct[..index]) <= number <= fragment.first
+      invariant end_of_last(distinct[..index]) <= number <= fragment.first
       invariant output.bytes.size == number * frame_size
       invariant every bytes: List<u8> {
-        if io.holds(image.name, bytes) { is_laid_out(output.bytes, distinct, bytes) }
+        if io.holds(image.name, bytes) { is_right_output(output.bytes, distinct, bytes) }
       }
 
-      proof frame_is_added(output.bytes, blank, distinct)
+      proof output_stays_right(output.bytes, blank, distinct)
       output.send(blank, write)
       number += 1
     }
@@ -280,7 +282,7 @@ pub fn write_frames(
       invariant fragment.first <= number <= fragment.end
       invariant output.bytes.size == number * frame_size
       invariant every bytes: List<u8> {
-        if io.holds(image.name, bytes) { is_laid_out(output.bytes, distinct, bytes) }
+        if io.holds(image.name, bytes) { is_right_output(output.bytes, distinct, bytes) }
       }
 
       spec start = number
@@ -289,12 +291,12 @@ pub fn write_frames(
         invariant number == start + i
         invariant output.bytes.size == number * frame_size
         invariant every bytes: List<u8> {
-          if io.holds(image.name, bytes) { is_laid_out(output.bytes, distinct, bytes) }
+          if io.holds(image.name, bytes) { is_right_output(output.bytes, distinct, bytes) }
         }
 
         frame = batch.chunk(i, frame_size)
         prove frame == frame_at(batch, i)
-        proof frame_is_added(output.bytes, frame, distinct)
+        proof output_stays_right(output.bytes, frame, distinct)
         _ = reopen(image, fragment.piece, number, frame)
         output.send(frame, write)
         number += 1
@@ -302,7 +304,7 @@ pub fn write_frames(
     }
   }
 
-  proof layout_is_gathered(output.bytes, distinct)
+  proof right_output_is_gathered(output.bytes, distinct)
   output
 }
 
@@ -315,7 +317,7 @@ fn read_batch(image: io.File, piece: Piece, first: Size, end: Size) -> List<u8> 
   claim every bytes: List<u8> {
     if succeeds and io.holds(image.name, bytes) {
       every i in 0..result.size / frame_size {
-        frame_at(result, i) == frame_of(piece, first + i, bytes)
+        frame_at(result, i) == frame_in_piece(piece, first + i, bytes)
       }
     }
   }

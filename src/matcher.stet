@@ -33,6 +33,11 @@ pub simd fn tokenize(input: [u8], chain_limit: u8) -> List<Payload> {
       start = match_start(input, chains, at, distance, literals_start)
       if chains.try_copy(input, start, distance, at + min_length - start) is some(reference) {
         writer.add_copy(input[literals_start..start], reference)
+
+        // A copy that's remembered takes its source's slot. It stays in the window longer, but
+        // later matches are then deeper, and the limit cuts them short. So it has to leave most of
+        // the limit unused. A quarter is no exact rule: on source code, a half packed worse at
+        // small limits, and an eighth at large ones. Changing it needs a new `packing_version`.
         if chains.depths[at] < chain_limit / 4 { recent[slot] = u16.wrap(at) }
         at = start + reference.length
         literals_start = at
