@@ -1,23 +1,10 @@
-// Disk images for tests, and a slow and plain reading of what the ticket says is in one. That
-// reading shares no code with the program.
+// Disk images for tests, and a slow and plain reading of what's in one, by README.md's rules for
+// scan and gather. That reading shares no code with the program.
 import crc
 import random
-import ./frames { Marker, Position }
+import ./samples { forged_frame }
 
 pub const blank = List.filled(512, u8(0))
-
-// Returns a frame with a good checksum. Frames with different `text` have different bytes.
-pub fn frame(
-  number: Size,
-  position: Position,
-  is_last: Bool = false,
-  file_id: u32 = 0xaaaa_0001,
-  text: Str = "",
-) -> List<u8> {
-  var payload = copy text.bytes
-  payload.grow_to(frames.payload_size, 0)
-  copy frames.seal(number, Marker { file_id, position, is_last }, payload)[..]
-}
 
 pub type Few = Int where 0 <= it < 8
 
@@ -36,11 +23,11 @@ pub fn crowded(seed: Int, strokes: [(Few, Stroke)]) -> List<u8> {
     match stroke {
       :own_frames(is_other_file, first, count) => for number in first..min(first + count + 1, 8) {
         file_id: u32 = if is_other_file { 0xb2 } else { 0xaaaa_0001 }
-        own = frame(number, 300 * number, number == 7, file_id)
+        own = forged_frame(number, 300 * number, is_last: number == 7, file_id: file_id)
         image.chunk(number + 2 * shift, 512).copy_from(own)
       }
       :odd_frame(number, position, is_last) => {
-        odd = frame(number, max(256 * number + 128 * (position - 2), 0), is_last, text: "odd")
+        odd = forged_frame(number, max(256 * number + 128 * (position - 2), 0), "odd", is_last)
         image.chunk(number + 2 * shift, 512).copy_from(odd)
       }
       :noise => image.chunk(rng.below(24), 512).copy_from(rng.bytes(512))

@@ -1,11 +1,13 @@
 import system { FakeDisk }
-import ./disks { frame }
+import ./disks
+import ./samples { forged_frame }
 
 with Fs, Disk, FileInfo, FileControl = FakeDisk.new()
 
 test "a frame that has changed since it was found is never written" {
   path: Path = "disk"
-  io.save(path, frame(0, 0) + each([], disks.blank, frame(2, 600), frame(1, 300, file_id: 2)))
+  changed = each([], disks.blank, forged_frame(2, 600), forged_frame(1, 300, file_id: 2))
+  io.save(path, forged_frame(0, 0) + changed)
   found = [Fragment { piece: Piece { file_id: 0xaaaa_0001, shift: 0 }, first: 0, end: 2 }]
   var written = List<u8>()
   expect plan(io.open(path), found, none) fails io.Error { reason: :changed, .. }
@@ -14,5 +16,5 @@ test "a frame that has changed since it was found is never written" {
     ..,
   }
 
-  expect frame(0, 0).starts_with(written)
+  expect forged_frame(0, 0).starts_with(written)
 }

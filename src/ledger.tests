@@ -1,4 +1,5 @@
-// The blocks in the cases of the ticket that added scan and gather, byte for byte.
+// A small disk with two packed files on it, a ledger of six pages and a note, for the tests of scan
+// and gather. The frames are recorded byte for byte, so they don't depend on the packer.
 import codec
 
 // Returns a frame from its marker and its tokens, both in hexadecimal.

@@ -6,11 +6,11 @@ import server/scenarios {
 import random
 import sim
 import tasks
-import ./disks { Few, Stroke, blank, frame }
+import ./disks { Few, Stroke, blank }
 import ./holes
 import ./ledger { damaged, pages, unrelated }
 import ./model
-import ./samples
+import ./samples { forged_frame }
 
 const original = samples.repetitive(3, 24_000)
 const packed = samples.packed(original)
@@ -28,6 +28,25 @@ fn contents(path: Str) -> List<u8> { read_file_bytes(path) else panic("{path} is
 
 fn failure(exit_code: Int, message: Str) -> CommandResult {
   CommandResult { exit_code, stderr: "flotsam: {message}\n" }
+}
+
+// Runs a command once for each of its file operations. Each time, it's held up just before that one
+// for `interfere` to run, and `check` gets both results. The hold lasts at most `max_hold`.
+fn at_each_file_operation<T>(
+  command: Str,
+  max_hold: Duration = 1m,
+  prepare: fn(),
+  interfere: concurrent fn() -> T,
+  check: fn(CommandResult, T),
+) {
+  var operation = 1
+  loop {
+    prepare()
+    (result, interference) =
+      sim.pause_at_file_operation(operation, max_hold, () => run_command(command), _ => interfere())
+    check(result, interference else return)
+    operation += 1
+  }
 }
 
 test "a file is packed within the chosen limit, and unpacked" with scenarios {
@@ -149,9 +168,9 @@ test "salvage exits with 1 for any hole, even if nothing was copied from it" wit
 
 test "a salvage, worked by hand" with scenarios {
   image = concat([
-    samples.forged_frame(0, 0, [0x30, 'a', 'b', 'c'], is_last: false),
+    forged_frame(0, 0, [0x30, 'a', 'b', 'c'], is_last: false),
     List.filled(512, u8(0)),
-    samples.forged_frame(2, 5, [0x13, '-', 6, 0], is_last: true),
+    forged_frame(2, 5, [0x13, '-', 6, 0], is_last: true),
     [0],
   ])
   with_tool(() => {
@@ -204,7 +223,7 @@ test "a mistyped id isn't reported as damage" with scenarios {
 }
 
 test "an impossible frame stops salvage until its sector is listed" with scenarios {
-  image = concat([packed[..512], samples.forged_frame(1, 7, [], is_last: false), packed[1024..]])
+  image = concat([packed[..512], forged_frame(1, 7, [], is_last: false), packed[1024..]])
   with_tool(() => {
     message = "the frame at byte 512 has a good checksum, but impossible contents"
     expect run_command("salvage - out map", input: image)
@@ -333,25 +352,20 @@ test "an input that changes during a repeatable pack never gets another's id" wi
     expect run_command("pack changed after --repeatable") == CommandResult {}
 
     var refusals = 0
-    for operation in 1..100 {
-      write_file("in", original)
-      write_file("out", "old")
-      (result, change) = sim.pause_at_file_operation(
-        operation,
-        1m,
-        () => run_command("pack in out --repeatable"),
-        _ => main_host().edit_disk(disk => { disk.files["in"] = changed }),
-      )
-
-      if change is none { break }
-      if result == CommandResult {} {
+    at_each_file_operation(
+      "pack in out --repeatable",
+      prepare: () => {
+        write_file("in", original)
+        write_file("out", "old")
+      },
+      interfere: () => main_host().edit_disk(disk => { disk.files["in"] = changed }),
+      check: (result, _) => if result == CommandResult {} {
         expect contents("out") == contents("before") or contents("out") == contents("after")
       } else {
-        expect result == failure(2, "\"in\": it has changed since it was read")
-          and read_file("out") == "old"
+        expect result == has_changed("in") and read_file("out") == "old"
         refusals += 1
-      }
-    }
+      },
+    )
 
     expect refusals > 0
   })
@@ -624,10 +638,10 @@ test "however a file is scattered, gather gives it back" (seed: u32, limit: u8) 
 // Frames 0 and 1 are in blocks 0 and 1, and two later ones are in blocks 2 and 3.
 fn two_pairs(missing: Size, rise: Int, is_last: Bool) -> List<u8> {
   concat([
-    frame(0, 0),
-    frame(1, 5000, is_last),
-    frame(2 + missing, 5000 + rise),
-    frame(3 + missing, 9000),
+    forged_frame(0, 0),
+    forged_frame(1, 5000, is_last: is_last),
+    forged_frame(2 + missing, 5000 + rise),
+    forged_frame(3 + missing, 9000),
   ])
 }
 
@@ -652,9 +666,9 @@ test "no frame may be numbered after a last one" with scenarios {
 
 test "a disagreement is found anywhere in long fragments, before any is printed" with scenarios {
   number = each(100, 127, 128, 227, 228, 299)
-  file = List.filled_by(300, i => frame(i, 1000 * i, is_last: i == 299))
+  file = List.filled_by(300, i => forged_frame(i, 1000 * i, is_last: i == 299))
   var odd = copy file
-  odd[number] = frame(number, 1000 * (number - 1))
+  odd[number] = forged_frame(number, 1000 * (number - 1))
   with_tool(() => {
     write_file("disk", odd.flatten())
     expect run_command("gather disk -") == disagreement(number - 1, number)
@@ -762,19 +776,16 @@ test "an empty original's frame is enough to replace salvage's output" with scen
 
 test "a salvage with no frame to use never empties what another has just saved" with scenarios {
   with_tool(() => {
-    for operation in 1..200 {
-      remove_file("out")
-      write_file("map", "old map")
-      (_, other) = sim.pause_at_file_operation(
-        operation,
-        10s,
-        () => run_command("salvage in out map"),
-        _ => run_command("salvage packed out map"),
-      )
-
-      if other is none { break }
-      expect other?.exit_code == 0 and contents("out") == original
-    }
+    at_each_file_operation(
+      "salvage in out map",
+      max_hold: 10s,
+      prepare: () => {
+        remove_file("out")
+        write_file("map", "old map")
+      },
+      interfere: () => run_command("salvage packed out map"),
+      check: (_, other) => { expect other.exit_code == 0 and contents("out") == original },
+    )
   })
 }
 
@@ -787,18 +798,12 @@ test "a pack whose input is cut short says that it has changed" with scenarios {
   with_tool(() => {
     write_file("out", "last night")
     var results = List<CommandResult>()
-    for operation in 1..100 {
-      write_file("in", original)
-      (result, cut) = sim.pause_at_file_operation(
-        operation,
-        1m,
-        () => run_command("pack in out {option}"),
-        _ => main_host().edit_disk(disk => disk.files["in"].truncate(1000)),
-      )
-
-      if cut is none { break }
-      if result.exit_code != 0 { results.push_unique(result) }
-    }
+    at_each_file_operation(
+      "pack in out {option}",
+      prepare: () => write_file("in", original),
+      interfere: () => main_host().edit_disk(disk => disk.files["in"].truncate(1000)),
+      check: (result, _) => if result.exit_code != 0 { results.push_unique(result) },
+    )
 
     expect results == [has_changed("in")]
   })
@@ -828,27 +833,23 @@ test "whenever an input is cut short, a command has read all of it or stops" wit
     expected_size = contents("out").size
 
     var has_begun = false
-    for operation in 1..200 {
-      write_file(input, whole)
-      write_file("out", "old")
-      (result, was_saving) = sim.pause_at_file_operation(
-        operation,
-        1m,
-        () => run_command(command),
-        _ => {
-          main_host().edit_disk(disk => disk.files[input].truncate(size))
-          not drafts().is_empty()
-        },
-      )
-
-      if was_saving is none { break }
-      if result == has_changed(input) {
+    at_each_file_operation(
+      command,
+      prepare: () => {
+        write_file(input, whole)
+        write_file("out", "old")
+      },
+      interfere: () => {
+        main_host().edit_disk(disk => disk.files[input].truncate(size))
+        not drafts().is_empty()
+      },
+      check: (result, was_saving) => if result == has_changed(input) {
         expect read_file("out") == "old"
         has_begun = true
-      } else if has_begun or was_saving == true {
+      } else if has_begun or was_saving {
         expect result == expected and contents("out").size == expected_size
-      }
-    }
+      },
+    )
 
     expect has_begun
   })
@@ -858,24 +859,22 @@ test "whenever a log grows, it's packed as a still copy of its start would be" w
   option = each("", "--repeatable")
   before = original[..each(0, 5000)]
   with_tool(() => {
-    for operation in 1..100 {
-      write_file("log", before)
-      (result, growth) = sim.pause_at_file_operation(
-        operation,
-        1m,
-        () => run_command("pack log log.flot {option}"),
-        _ => main_host().edit_disk(disk => disk.files["log"].extend(original[before.size..])),
-      )
-
-      if growth is none { break }
-      expect result == CommandResult {}
-      expect run_command("unpack log.flot still") == CommandResult {}
-      expect contents("still") == before or contents("still") == original
-      if option == "--repeatable" {
-        expect run_command("pack still still.flot --repeatable") == CommandResult {}
-        expect contents("log.flot") == contents("still.flot")
-      }
-    }
+    at_each_file_operation(
+      "pack log log.flot {option}",
+      prepare: () => write_file("log", before),
+      interfere: () => {
+        main_host().edit_disk(disk => disk.files["log"].extend(original[before.size..]))
+      },
+      check: (result, _) => {
+        expect result == CommandResult {}
+        expect run_command("unpack log.flot still") == CommandResult {}
+        expect contents("still") == before or contents("still") == original
+        if option == "--repeatable" {
+          expect run_command("pack still still.flot --repeatable") == CommandResult {}
+          expect contents("log.flot") == contents("still.flot")
+        }
+      },
+    )
   })
 }
 

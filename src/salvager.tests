@@ -131,8 +131,7 @@ type State = own | listed | broken | foreign
 test "the summary says what became of each frame" (states: List<State>) {
   var image = List<List<u8>>(), ranges = List<SectorRange>()
   for number, state in states {
-    marker = Marker { file_id: if state is :foreign { 2 } else { 1 }, position: 0, is_last: false }
-    var frame = copy frames.seal(number, marker, [0; frames.payload_size])[..]
+    var frame = forged_frame(number, 0, file_id: if state is :foreign { 2 } else { 1 })
     if state is :broken { frame[99] = 1 }
     if state is :listed { ranges.push(SectorRange { first: number, last: number }) }
     image.push(frame)

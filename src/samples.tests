@@ -40,8 +40,14 @@ pub fn packed(input: [u8], chain_limit: u8 = 4, file_id: u32 = 0xaaaa_0001) -> L
 }
 
 // Returns a frame with a good checksum, whatever its tokens and position are.
-pub fn forged_frame(number: Size, position: Position, tokens: [u8], is_last: Bool) -> List<u8> {
+pub fn forged_frame(
+  number: Size,
+  position: Position,
+  tokens: [u8] = [],
+  is_last: Bool = false,
+  file_id: u32 = 0xaaaa_0001,
+) -> List<u8> {
   var payload = copy tokens
   payload.grow_to(frames.payload_size, 0)
-  copy frames.seal(number, Marker { file_id: 0xaaaa_0001, position, is_last }, payload)[..]
+  copy frames.seal(number, Marker { file_id, position, is_last }, payload)[..]
 }
