@@ -1,98 +1,17 @@
 // These tests run the real main on a simulated machine.
-import server/scenarios {
-  CommandResult, check_all_or_nothing, check_concurrent, main_host, read_file, read_file_bytes,
-  remove_file, run_command, start_command, wait, write_file,
-}
 import random
-import sim
 import tasks
+import server/scenarios {
+  CommandResult, check_all_or_nothing, check_concurrent, main_host, read_file, remove_file,
+  run_command, start_command, wait, write_file,
+}
 import ./disks { Few, Stroke, blank }
 import ./holes
 import ./ledger { damaged, pages, unrelated }
 import ./model
 import ./samples { forged_frame }
-
-const original = samples.repetitive(3, 24_000)
-const packed = samples.packed(original)
-
-// Runs a test's commands on a machine that starts with the files `in` and `packed`.
-fn with_tool(scene: fn()) {
-  scenarios.run(main, autostart: false, () => {
-    write_file("in", original)
-    write_file("packed", packed)
-    scene()
-  })
-}
-
-fn contents(path: Str) -> List<u8> { read_file_bytes(path) else panic("{path} is missing") }
-
-fn failure(exit_code: Int, message: Str) -> CommandResult {
-  CommandResult { exit_code, stderr: "flotsam: {message}\n" }
-}
-
-// Runs a command once for each of its file operations. Each time, it's held up just before that one
-// for `interfere` to run, and `check` gets both results. The hold lasts at most `max_hold`.
-fn at_each_file_operation<T>(
-  command: Str,
-  max_hold: Duration = 1m,
-  prepare: fn(),
-  interfere: concurrent fn() -> T,
-  check: fn(CommandResult, T),
-) {
-  var operation = 1
-  loop {
-    prepare()
-    (result, interference) =
-      sim.pause_at_file_operation(operation, max_hold, () => run_command(command), _ => interfere())
-    check(result, interference else return)
-    operation += 1
-  }
-}
-
-test "a file is packed within the chosen limit, and unpacked" with scenarios {
-  (option, limit) = each(("", 4), ("--chain-limit 0", 0), ("-c 2", 2))
-  with_tool(() => {
-    expect run_command("pack in small {option}") == CommandResult {}
-    expect model.longest_chain(model.read_frames(contents("small")).flatten()) == limit
-    expect run_command("unpack small out") == CommandResult {}
-    expect contents("out") == original
-  })
-}
-
-test "a large limit reaches the packer unchanged" with scenarios {
-  limit = each(5, 17, 32, 100, 254, 255)
-  with_tool(() => {
-    expect run_command("pack - small -c {limit}", input: samples.nested_records())
-      == CommandResult {}
-    expect model.longest_chain(model.read_frames(contents("small")).flatten()) == limit
-  })
-}
-
-test "a dash is a standard stream" with scenarios {
-  text = each("", "to be or not to be")
-  with_tool(() => {
-    expect run_command("pack - small", input: text) == CommandResult {}
-    expect run_command("unpack - -", input: contents("small")) == CommandResult { stdout: text }
-  })
-}
-
-test "unpack refuses damage, and leaves the output as it was" with scenarios {
-  with_tool(() => {
-    write_file("out", "old")
-    expect run_command("unpack in out") == failure(
-      3,
-      "can't decode the input: it isn't a packed file, or its first sector is damaged",
-    )
-    expect run_command("unpack - out", input: packed[..1500])
-      == failure(3, "can't decode the input: it's damaged at byte 1024")
-    expect run_command("unpack - out", input: packed[..1024])
-      == failure(3, "can't decode the input: it's cut short")
-    expect run_command("unpack - out", input: packed + packed) == failure(
-      3,
-      "can't decode the input: there's more data after its end, at byte {packed.size}",
-    )
-    expect read_file("out") == "old"
-  })
+import ./scenes/tool {
+  at_each_file_operation, contents, drafts, expect_salvaged, failure, original, packed, with_tool,
 }
 
 test "an input is never overwritten" with scenarios {
@@ -101,27 +20,6 @@ test "an input is never overwritten" with scenarios {
     expect run_command("unpack packed packed") == failure(2, "an output would overwrite an input")
     expect contents("in") == original and contents("packed") == packed
   })
-}
-
-test "mistakes on the command line" with scenarios {
-  with_tool(() => {
-    expect run_command("pack x out") == failure(2, "\"x\": no such file or folder")
-    expect run_command("pack in out -c 256").exit_code == 2
-    expect read_file("out") is none
-  })
-}
-
-test "whatever fails, unpack leaves the old output or the whole new one" with scenarios {
-  with_tool(() => {
-    write_file("out", "old")
-    check_all_or_nothing("unpack packed out")
-  })
-}
-
-fn expect_salvaged(lost_frames: [Int]) {
-  expected = model.salvaged(packed, lost_frames)
-  expect contents("out") == expected.data
-  expect read_file("map") == "# start size cause\n{expected.map}"
 }
 
 test "an undamaged file is salvaged whole" with scenarios {
@@ -247,21 +145,6 @@ test "a stale sector of an earlier version is never reported as recovered" with 
     id = fresh.load_le32(6).hex(8)
     expect run_command("salvage - out map --id {id}", input: image).exit_code == 1
     expect_salvaged([2])
-  })
-}
-
-test "each packed file has a new id, in which every bit varies" with scenarios {
-  with_tool(() => {
-    var ids = Set<u32>(), in_some: u32 = 0, in_all = u32.max_value()
-    for _ in 0..40 {
-      expect run_command("pack - small", input: "the same text") == CommandResult {}
-      id = contents("small").load_le32(6)
-      ids.add(id)
-      in_some |= id
-      in_all &= id
-    }
-
-    expect ids.size == 40 and in_some == u32.max_value() and in_all == 0
   })
 }
 
@@ -807,11 +690,6 @@ test "a pack whose input is cut short says that it has changed" with scenarios {
 
     expect results == [has_changed("in")]
   })
-}
-
-// The hidden files of saves that are under way, or have been left unfinished.
-fn drafts() -> List<Text> {
-  main_host().edit_disk(disk => disk.files.keys().filter(name => name.ends_with(".saving~")))
 }
 
 test "whenever an input is cut short, a command has read all of it or stops" with scenarios {

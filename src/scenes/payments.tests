@@ -1,8 +1,8 @@
 // A packed list of payments, followed through several kinds of damage. Its bytes and the answers
 // are recorded, so they don't depend on the packer or on a model.
 import server/scenarios { CommandResult, read_file, read_file_bytes, run_command, write_file }
-import ./ledger { block }
-import ./main
+import ../ledger { block }
+import ../main
 
 const text = "paid 40 to Ann\npaid 75 to Bob\npaid 75 to Cat\nend of list\n"
 
