@@ -1,21 +1,10 @@
 #!/bin/sh
 # Runs scan and gather of the built program, $PROGRAM, on real pipes and on a large image.
-set -eu
-
-# Runs a line of shell, saves its standard error in the file err, and checks its exit code.
-expect_exit() {
-  code=0
-  eval "$2" 2> err || code=$?
-  test "$code" = "$1" || { echo "$2: expected exit code $1, but got $code: $(cat err)"; exit 1; }
-}
+. "$(dirname "$0")/helpers.sh"
 
 # Prints a file's blocks from the first given to just before the second.
 blocks() {
   tail -c +$(($2 * 512 + 1)) "$1" | head -c $((($3 - $2) * 512))
-}
-
-id_of() {
-  od -An -tx1 -j6 -N4 "$1" | awk '{ print $4 $3 $2 $1 }'
 }
 
 # The input is longer than one of the packer's batches, and the file has more than 65,536 frames.
@@ -45,7 +34,7 @@ mkfifo fifo
 for line in 'cat disk | "$PROGRAM" gather - out' 'cat disk | "$PROGRAM" gather /dev/stdin out' \
   '"$PROGRAM" gather fifo out' '{ read -r _; "$PROGRAM" gather - out; } < disk'; do
   expect_exit 2 "$line"
-  grep -q 'read more than once' err || { echo "$line: $(cat err)"; exit 1; }
+  expect_message 'read more than once'
   test ! -e out
 done
 

@@ -1,7 +1,7 @@
 #!/bin/sh
 # Tries every command of $PROGRAM with one file as both an input and an output, by every way of
 # naming each. The command has to refuse, and leave the file as it was.
-set -eu
+. "$(dirname "$0")/helpers.sh"
 
 seq 1 5000 | "$PROGRAM" pack - packed
 echo '# no sectors' > list
@@ -9,12 +9,6 @@ touch file
 ln file hard
 ln -s file soft
 
-skip_a_byte() {
-  dd bs=1 count=1 of=/dev/null 2> /dev/null
-  "$@"
-}
-
-failures=0
 for command in 'pack IN OUT' 'unpack IN OUT' 'salvage IN OUT map' 'salvage IN data OUT' \
   'salvage packed OUT map --lost-file IN' 'salvage packed data OUT --lost-file IN' 'scan IN OUT' \
   'scan packed OUT --lost-file IN' 'gather IN OUT' 'gather packed OUT --lost-file IN' \
@@ -29,17 +23,12 @@ for command in 'pack IN OUT' 'unpack IN OUT' 'salvage IN OUT map' 'salvage IN da
       for wrapper in '' skip_a_byte; do
         cat "$contents" > file
         ln -f file hard
-        line="$wrapper \"\$PROGRAM\" $(echo "$command" | sed "s|IN|$input|; s|OUT|$output|")"
-        code=0
-        eval "$line" < /dev/null 2> err || code=$?
-        if [ "$code" != 2 ] || ! grep -q 'would overwrite an input' err \
-          || ! cmp -s "$contents" file; then
-          echo "wasn't refused: $line"
-          failures=$((failures + 1))
-        fi
+        run "$wrapper $(command_line "$command" "$input" "$output")" < /dev/null
+        test "$code" = 2 && grep -q 'would overwrite an input' err || fail "it wasn't refused"
+        cmp -s "$contents" file || fail "the input has changed"
       done
     done
   done
 done
 
-test "$failures" = 0
+finish

@@ -1,6 +1,6 @@
 #!/bin/sh
 # Runs the built program, $PROGRAM, on inputs that are too large for the other tests.
-set -eu
+. "$(dirname "$0")/helpers.sh"
 
 # This has no zeros, so a salvaged byte differs from the original exactly if it's in a hole.
 seq 1 3000000 | sed 's/$/ bottles of beer on the wall/' > original
@@ -17,10 +17,8 @@ for sector in 0 700 701 2500; do
   dd if=/dev/urandom of=packed bs=4096 seek="$sector" count=1 conv=notrunc 2> /dev/null
 done
 
-code=0
-cat packed | "$PROGRAM" salvage - recovered map --sector-size 4096 --lost 0,700-701 2> err || code=$?
-test "$code" = 1
-grep -q "wasn't listed in 8 frames, the first at byte 10240000" err
+expect_exit 1 'cat packed | "$PROGRAM" salvage - recovered map --sector-size 4096 --lost 0,700-701'
+expect_message "wasn't listed in 8 frames, the first at byte 10240000"
 grep -q ' copied$' map
 test "$(tail -n 1 map)" = "end $(($(wc -c < original)))"
 test "$(wc -c < recovered)" = "$(wc -c < original)"

@@ -1,7 +1,7 @@
 #!/bin/sh
 # Gives the built program, $PROGRAM, a killed run's hidden file as an input, by every way of naming
 # that and the output that it was left for. The command has to refuse, and change nothing.
-set -eu
+. "$(dirname "$0")/helpers.sh"
 
 seq 1 5000 | "$PROGRAM" pack - packed
 mkfifo fifo
@@ -15,26 +15,13 @@ ln -s folder/k.flot dangling
 ln -s dangling twice
 ln -s folder alias
 
-skip_a_byte() {
-  dd bs=1 count=1 of=/dev/null 2> /dev/null
-  "$@"
-}
-
-failures=0
-fail() {
-  echo "$1: $line"
-  failures=$((failures + 1))
-}
-
 for command in 'pack IN OUT' 'unpack IN OUT' 'salvage IN OUT map' 'salvage IN data OUT' \
   'gather IN OUT' 'pack IN OUT --repeatable'; do
   for input in '$leftover' soft '- < soft' '- <> soft' '/dev/stdin < soft' '/dev/fd/4 4< soft'; do
     for output in folder/k.flot '"$PWD"/folder/../folder/k.flot' alias/k.flot dangling twice; do
       for wrapper in '' skip_a_byte; do
         cp packed "$leftover"
-        line="$wrapper \"\$PROGRAM\" $(echo "$command" | sed "s|IN|$input|; s|OUT|$output|")"
-        code=0
-        eval "$line" < /dev/null 2> err || code=$?
+        run "$wrapper $(command_line "$command" "$input" "$output")" < /dev/null
         test "$code" = 2 && grep -q 'would remove an input' err || fail "it wasn't refused"
         cmp -s packed "$leftover" || fail "the input is gone"
         test ! -e folder/k.flot -a ! -e data -a ! -e map || fail "it wrote something"
@@ -46,8 +33,8 @@ done
 
 # An output that salvage would keep isn't lost as the map's leftover either.
 cp packed "$leftover"
-line='"$PROGRAM" salvage /dev/null "$leftover" folder/k.flot'
-eval "$line" 2> err || test $? = 2 || fail "it wasn't refused"
+run '"$PROGRAM" salvage /dev/null "$leftover" folder/k.flot'
+test "$code" = 2 || fail "it wasn't refused"
 cmp -s packed "$leftover" || fail "the output is gone"
 
 # It's still removed if it's only another name for an input, which keeps its own.
@@ -57,4 +44,4 @@ ln "$leftover" hard
 test ! -e "$leftover"
 cmp packed hard
 
-test "$failures" = 0
+finish

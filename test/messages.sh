@@ -1,7 +1,7 @@
 #!/bin/sh
 # Sends the standard error of the built program, $PROGRAM, to one of its inputs, by every way of
 # naming that. The input has to stay as it was, and all else has to be as with standard error apart.
-set -eu
+. "$(dirname "$0")/helpers.sh"
 
 seq 1 5000 | "$PROGRAM" pack - packed
 head -c 1024 packed > short
@@ -12,11 +12,6 @@ ln file hard
 ln -s file soft
 ln -s /dev/stdout stdout
 
-skip_a_byte() {
-  dd bs=1 count=1 of=/dev/null 2> /dev/null
-  "$@"
-}
-
 # Runs $line with a redirection, and prints its exit code and a checksum of what it has written.
 outcome() {
   cat "$contents" > file
@@ -24,12 +19,6 @@ outcome() {
   code=0
   eval "$line $1" < /dev/null > printed || code=$?
   echo "$code $(cat out map printed | cksum)"
-}
-
-failures=0
-fail() {
-  echo "$1: $line $redirection"
-  failures=$((failures + 1))
 }
 
 # Each case is an input's contents, and a command that has something to say. In the one with a full
@@ -46,13 +35,12 @@ for case in 'packed gather IN out' 'short gather IN out' 'list gather IN out' \
   for input in file soft hard '- < file' '- <> file' '/dev/stdin < file' '/dev/fd/4 4< file'; do
     case "$case $input" in *lost-file?IN*' - <'*) continue ;; esac  # A list can't be a dash.
     for wrapper in '' skip_a_byte; do
-      line="$wrapper \"\$PROGRAM\" $(echo "${case#* }" | sed "s|IN|$input|")"
-      redirection='2> err'
-      expected=$(outcome "$redirection")
+      line="$wrapper $(command_line "${case#* }" "$input")"
+      expected=$(outcome '2> err')
       test -s err || fail "it said nothing"
       for redirection in '2>> file' '2<> hard'; do
-        test "$(outcome "$redirection")" = "$expected" || fail "the outcome differs"
-        cmp -s "$contents" file || fail "the input has changed"
+        test "$(outcome "$redirection")" = "$expected" || fail "$redirection changes the outcome"
+        cmp -s "$contents" file || fail "$redirection changes the input"
       done
     done
   done
@@ -60,11 +48,8 @@ done
 
 # Names for standard error still lead to the input.
 cat packed > file
-for line in 'unpack file /dev/stderr' 'salvage packed out /dev/stderr --lost-file list 2>> list'; do
-  code=0
-  eval "\"\$PROGRAM\" $line" 2>> file || code=$?
-  test "$code" = 2 || fail "it wasn't refused"
-done
+expect_exit 2 '"$PROGRAM" unpack file /dev/stderr 2>> file'
+expect_exit 2 '"$PROGRAM" salvage packed out /dev/stderr --lost-file list 2>> list'
 "$PROGRAM" unpack /dev/stderr out 2<> file
 seq 1 5000 | cmp - out
 cmp packed file
@@ -83,4 +68,4 @@ echo earlier > log
 "$PROGRAM" gather packed out < log 2>> log
 grep -q found log
 
-test "$failures" = 0
+finish

@@ -1,7 +1,7 @@
 #!/bin/sh
 # Sends salvage's data and its map to files and pipes by every route, with standard error on either
 # or on neither. Each has to get exactly what it gets by its plain name.
-set -eu
+. "$(dirname "$0")/helpers.sh"
 
 seq 1 400000 | "$PROGRAM" pack - packed
 seq 0 3 3000 > list
@@ -10,19 +10,11 @@ seq 0 3 3000 > list
 # This is refused after a megabyte has been decoded.
 { head -c 1024000 packed; seq 1 400000 | "$PROGRAM" pack - - | tail -c +1024001; } > mixed
 
-failures=0
-fail() {
-  echo "$1: $line"
-  failures=$((failures + 1))
-}
-
 # Runs salvage on an image, with one of its outputs sent by $route, and the other by its name.
 salvage() {
   operand=$(echo "$route" | sed "s|FILE|$file|g")
   if [ "$file" = data ]; then outputs="$operand map"; else outputs="data $operand"; fi
-  line="\"\$PROGRAM\" salvage $1 $outputs --lost-file list"
-  code=0
-  eval "$line" 2> err || code=$?
+  run "\"\$PROGRAM\" salvage $1 $outputs --lost-file list"
 }
 
 for file in data map; do
@@ -61,11 +53,9 @@ ln -s data link
 for route in '2 data' '2 link' '2 data >> data' '2 data 2>> data' '2 data 2<> data' '1 - >> data' \
   '1 - 1<> data' '1 /dev/stdout >> data' '1 /dev/stderr 2>> data' '1 link >> data'; do
   echo earlier > data
-  line="\"\$PROGRAM\" salvage list ${route#? } map"
-  code=0
-  eval "$line" 2> err || code=$?
+  run "\"\$PROGRAM\" salvage list ${route#? } map"
   test "$code" = "${route%% *}" || fail "the exit code is $code"
   echo earlier | cmp -s - data || fail "the output has changed"
 done
 
-test "$failures" = 0
+finish

@@ -1,21 +1,16 @@
 #!/bin/sh
 # Runs pack --repeatable of the built program, $PROGRAM, on real pipes and on several batches.
-set -eu
-
-# Runs a line of shell, saves its standard error in the file err, and checks its exit code.
-expect_exit() {
-  code=0
-  eval "$2" 2> err || code=$?
-  test "$code" = "$1" || { echo "$2: expected exit code $1, but got $code: $(cat err)"; exit 1; }
-}
+. "$(dirname "$0")/helpers.sh"
 
 # Overwrites the byte at an offset in a file.
 poke() {
   printf '!' | dd of="$1" bs=1 seek="$2" conv=notrunc 2> /dev/null
 }
 
-id_of() {
-  "$PROGRAM" pack "$1" - --repeatable | "$PROGRAM" scan - | awk 'NR == 2 { print $1 }'
+# Packs a file repeatably, and adds its id to the file ids.
+record_id() {
+  "$PROGRAM" pack "$1" repacked --repeatable
+  id_of repacked >> ids
 }
 
 # The packer reads 16 MiB at a time, so this is four batches.
@@ -41,23 +36,23 @@ if command -v taskset > /dev/null; then
 fi
 
 # A byte at either edge of a batch changes the id, and so does an end there.
-id_of original > ids
+record_id original
 for offset in 16777215 16777216 16777217 33554432; do
   cp original changed
   poke changed "$offset"
-  id_of changed >> ids
+  record_id changed
   head -c "$offset" original > part
-  id_of part >> ids
+  record_id part
   "$PROGRAM" pack part - --repeatable | "$PROGRAM" unpack - - | cmp - part
 done
 test "$(sort -u ids | wc -l)" -eq 9
 
 mkfifo fifo
-for line in 'echo text | "$PROGRAM" pack -' '"$PROGRAM" pack - < original' '"$PROGRAM" pack fifo' \
-  'echo text | "$PROGRAM" pack /dev/stdin' '"$PROGRAM" pack /dev/zero'; do
+for command in 'echo text | "$PROGRAM" pack -' '"$PROGRAM" pack - < original' \
+  '"$PROGRAM" pack fifo' 'echo text | "$PROGRAM" pack /dev/stdin' '"$PROGRAM" pack /dev/zero'; do
   for output in out -; do
-    expect_exit 2 "$line $output --repeatable > printed"
-    grep -q 'reads the input twice' err || { echo "$line: $(cat err)"; exit 1; }
+    expect_exit 2 "$command $output --repeatable > printed"
+    expect_message 'reads the input twice'
     test ! -e out
     test ! -s printed
   done

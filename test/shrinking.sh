@@ -1,13 +1,12 @@
 #!/bin/sh
 # Cuts an input short while the built program, $PROGRAM, is reading it. A disk takes a loop device.
-set -eu
-
-failures=0
+. "$(dirname "$0")/helpers.sh"
 
 # Starts a line of shell, holds it up once it has read a megabyte, and runs a second line meanwhile.
 cut_during() {
   echo last night > out
-  eval "$1" > printed 2> err &
+  line=$1
+  eval "$line" > printed 2> err &
   until [ "$(awk '/^rchar/ { print int($2 / 1000000) }' /proc/$!/io)" != 0 ]; do sleep 0.01; done
   kill -STOP $!
   until grep -q '^State:.[TZ]' /proc/$!/status; do sleep 0.01; done
@@ -16,8 +15,7 @@ cut_during() {
   code=0
   wait $! || code=$?
   if [ "$code" != 2 ] || ! grep -q 'has changed' err || ! echo last night | cmp -s - out; then
-    echo "$1: exit code $code: $(cat err)"
-    failures=$((failures + 1))
+    fail "exit code $code: $(cat err)"
   fi
 }
 
@@ -37,17 +35,14 @@ try_commands() {
       truncate -s 64G image
       eval "$1"
       case $route in
-        skipped) line="skip_a_block \"\$PROGRAM\" $(echo "$command" | sed 's|IN|- < $input|')" ;;
-        *) line="exec \"\$PROGRAM\" $(echo "$command" | sed "s|IN|$route|")" ;;
+        skipped) line="skip_a_block $(command_line "$command" '- < $input')" ;;
+        *) line="exec $(command_line "$command" "$route")" ;;
       esac
 
       cut_during "$line" "truncate -s 4096 image; $1"
 
       # What was streamed has no last frame, so it can't pass for whole either.
-      if "$PROGRAM" unpack printed /dev/null 2> err; then
-        echo "$line: its output passes for whole"
-        failures=$((failures + 1))
-      fi
+      if "$PROGRAM" unpack printed /dev/null 2> err; then fail "it passes for whole"; fi
     done
   done
 }
@@ -57,14 +52,11 @@ try_commands :
 
 # The image is measured at the start, however long a list takes to arrive.
 mkfifo list
-for command in 'salvage image out map' 'scan image' 'gather image out'; do
+for line in 'salvage image out map' 'scan image' 'gather image out'; do
   seq 1 5000 | "$PROGRAM" pack - image
-  "$PROGRAM" $command --lost-file list > printed 2> err &
+  "$PROGRAM" $line --lost-file list > printed 2> err &
   { truncate -s 4096 image; echo 1; } > list
-  if wait $! || ! grep -q 'has changed' err; then
-    echo "$command, with a slow list: $(cat err)"
-    failures=$((failures + 1))
-  fi
+  if wait $! || ! grep -q 'has changed' err; then fail "with a slow list: $(cat err)"; fi
 done
 
 if input=$(losetup -f --show image 2> err); then
@@ -74,4 +66,4 @@ else
   echo "disks weren't tried: $(cat err)" > "$SKIP_FILE"
 fi
 
-test "$failures" = 0
+finish
