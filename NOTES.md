@@ -1,15 +1,15 @@
 # Notes
 
 ## Rules that must always hold
-These hold within the limits that README.md lists.
 1. A byte that's reported as recovered equals the original, and sits at its original position.
 2. A byte is in a hole exactly if it depended on the loss, however many copies lie between.
 3. No chain of copies is longer than the limit that I chose.
 4. An undamaged file unpacks to exactly what I packed. A damaged one never passes for whole, and nor
-   does an input that's cut short during a run.
+   does an input that's cut short during a run, within README.md's limits.
 5. Nothing in a sector that I listed as lost is believed, however good it looks.
 6. No output, message or clearing up changes or removes an input, and nothing in one can crash the
-   program. The message for a command line that the parser refuses is excused.
+   program. That leaves out the three ways that README.md lists as limits, such as the message for a
+   command line that the parser refuses.
 7. A salvage with no frame to use never destroys what my output file held.
 8. Gather writes every frame of my file that counts, exactly as found and at its own place, and
    otherwise only zeros. So however an undamaged file is scattered, in fragments of two or more
@@ -46,10 +46,11 @@ These hold within the limits that README.md lists.
 - A frame with a good checksum but impossible tokens or position stops it, since it can't tell which
   frame is wrong. Listing that sector as lost lets it go on.
 - If it has no frame to use, and its output is new, empty or a stream, it writes no data and a map
-  that's all hole, and exits with 1.
+  that's all hole, and exits with 1. If it keeps an output instead, the map fares as it does when an
+  input is refused.
 - It replaces an old map with "# salvage didn't finish" before any new data can be seen, and makes
   an empty one if there's none. If the output or the map is a stream or an empty file, that's at the
-  start, so the map is withdrawn even if the input is then refused or the output is kept.
+  start, so even a refused input withdraws it.
 - From then on it holds a lock on the map, so salvages with one map take turns. One that has waited
   a minute exits with 2. Nothing keeps runs apart if they share only the output, if the map is a
   stream, or if its disk has no locks.
@@ -59,6 +60,7 @@ These hold within the limits that README.md lists.
 - Their memory may grow with the pieces and the damage, but not with a piece's length. Each gap
   within a piece counts as damage for that, even if another piece has the missing frames.
 - Scan prints its heading even if it lists nothing. It lists a file even if its frames disagree.
-- A file on gather's standard input has to be unread and not open for writing, or it exits with 2.
+- Gather's image has to be a file or a disk, and a file on standard input has to be unread and not
+  open for writing. Anything else exits with 2.
 - Gather shows one pair of frames that disagree, even if there are several. If it notices that the
   image has changed, it exits with 2.
